@@ -1,0 +1,128 @@
+// Works out what happened at a gauge between two readings of its counter.
+
+// The last second of the year 9999.
+pub const latest_time = 253_402_300_799
+
+// These two are far beyond any real gauge. With `latest_time`, they keep every total in 64 bits.
+const fastest_tips_per_minute = 6000
+const deepest_tip = 100_000
+
+// Seconds since the start of 1970, UTC.
+pub type Time = Int where 0 <= it <= latest_time
+
+// One station's hardware, and how it reports.
+pub data Gauge {
+  // How many values the counter has, such as 65536 if it goes from 65535 to 0. At least 2.
+  counter_size: Int,
+  // A fall in the counter is only a sure rollover if it was within this many tips of wrapping.
+  // Use the most that it could tip between two routine reports. From 1 to `counter_size`.
+  rollover_margin: Int,
+  // A counter that moves faster than this isn't believed. From 1 to 6000.
+  max_tips_per_minute: Int,
+  // The rain in one tip, such as 200 for a 0.2 mm bucket. From 1 to 100000.
+  micrometers_per_tip: Int,
+  // Readings that are more than this many seconds apart have an outage between them. At least 1.
+  max_silence: Int,
+  // How many seconds the gauge's clock may be ahead of the daemon's. At least 0.
+  max_clock_lead: Int,
+}
+
+// The field of a Gauge that's out of range.
+pub type BadGauge =
+  | counter_size
+  | rollover_margin
+  | max_tips_per_minute
+  | micrometers_per_tip
+  | max_silence
+  | max_clock_lead
+
+pub fn Gauge.problem(self) -> BadGauge? {
+  if @counter_size < 2 { return :counter_size }
+  if not 1 <= @rollover_margin <= @counter_size { return :rollover_margin }
+  if not 1 <= @max_tips_per_minute <= fastest_tips_per_minute { return :max_tips_per_minute }
+  if not 1 <= @micrometers_per_tip <= deepest_tip { return :micrometers_per_tip }
+  if @max_silence < 1 { return :max_silence }
+  if @max_clock_lead < 0 { return :max_clock_lead }
+  none
+}
+
+pub type ValidGauge = Gauge where it.problem() is none
+
+// What a counter showed at some time.
+pub data Sample { time: Time, counter: Int } where counter >= 0
+
+// What the counter did between two readings.
+pub type Change =
+  // It stood still, so no rain fell.
+  | unchanged
+  | advanced
+  // It passed its highest value and went on from 0.
+  | rolled_over
+  // It began again at 0, and lost any tips between the earlier reading and the restart.
+  | restarted
+  // It fell, and either would explain that. Only the tips since 0 are counted.
+  | rolled_over_or_restarted
+  // It read 0 on both sides of an outage, as it would if a restart had wiped out some rain.
+  | unchanged_or_restarted
+
+// The time between two readings, and the rain that's known to have fallen in it.
+pub data Interval {
+  start: Time,
+  end: Time,
+  change: Change,
+  // Whether reports went missing, so that nobody knows when in this time the rain fell.
+  is_outage: Bool,
+  tips: Int,
+  micrometers: Int,
+}
+
+// Returns whether more rain may have fallen than the interval counts.
+export fn Interval.may_miss_rain(self) -> Bool {
+  match @change {
+    :unchanged | :advanced | :rolled_over => false
+    :restarted | :rolled_over_or_restarted | :unchanged_or_restarted => true
+  }
+}
+
+// Returns whether the record has a hole here, because either reports or tips went missing.
+export fn Interval.is_gap(self) -> Bool { @is_outage or @may_miss_rain() }
+
+// Returns none if no believable rain would take the counter from one sample to the other.
+pub fn interval_between(gauge: ValidGauge, from: Sample, to: Sample) -> Interval? {
+  require from.time < to.time
+  require from.counter < gauge.counter_size and to.counter < gauge.counter_size
+
+  seconds = to.time - from.time
+  is_outage = seconds > gauge.max_silence
+
+  // A bucket that was nearly full tips at once, which allows one more than the rate does.
+  most_tips = gauge.max_tips_per_minute * seconds / 60 + 1
+  (change, tips) = explain(gauge, from.counter, to.counter, most_tips, is_outage)
+  if tips > most_tips { return none }
+
+  micrometers = tips * gauge.micrometers_per_tip
+  Interval { start: from.time, end: to.time, change, is_outage, tips, micrometers }
+}
+
+fn explain(
+  gauge: ValidGauge,
+  before: Int,
+  after: Int,
+  most_tips: Int,
+  is_outage: Bool,
+) -> (Change, Int) {
+  require 0 <= before < gauge.counter_size and 0 <= after < gauge.counter_size
+
+  if after > before { return (:advanced, after - before) }
+  if after == before {
+    return (if is_outage and after == 0 { :unchanged_or_restarted } else { :unchanged }, 0)
+  }
+
+  tips_to_wrap = gauge.counter_size - before
+  if tips_to_wrap + after > most_tips { return (:restarted, after) }
+
+  // After a long outage the rate allows a rollover from anywhere, which would turn a restart into
+  // meters of rain.
+  if tips_to_wrap > gauge.rollover_margin { return (:rolled_over_or_restarted, after) }
+  (:rolled_over, tips_to_wrap + after)
+}
