@@ -1,4 +1,5 @@
 import ./gauge { Gauge }
+import ./station { Settings }
 
 // A 16-bit counter on a 0.2 mm bucket, which reports at least every ten minutes.
 pub const usual_gauge = Gauge {
@@ -9,3 +10,5 @@ pub const usual_gauge = Gauge {
   max_silence: 600,
   max_clock_lead: 60,
 }
+
+pub const usual_settings = Settings { gauge: usual_gauge }

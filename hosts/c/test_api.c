@@ -1,0 +1,68 @@
+// Checks that each call works from C, and that what it returns can be read and freed.
+#include <stdio.h>
+#include <stdlib.h>
+
+#include "raingauge.h"
+
+#define EXPECT(condition)                                            \
+  do {                                                               \
+    if (!(condition)) {                                              \
+      fprintf(stderr, "line %d: failed: %s\n", __LINE__, #condition); \
+      exit(1);                                                       \
+    }                                                                \
+  } while (0)
+
+enum { STATION = 7 };
+
+static const raingauge_Settings settings = {
+  .gauge = {.counter_size = 65536, .rollover_margin = 200, .max_tips_per_minute = 20,
+            .micrometers_per_tip = 200, .max_silence = 600, .max_clock_lead = 60},
+};
+
+static void start(raingauge_Network *network) {
+  raingauge_Network_new(network);
+  EXPECT(raingauge_Network_add_station(network, STATION, &settings).kind ==
+         raingauge_NothingOrBadStation_ok);
+}
+
+static raingauge_Update report(raingauge_Network *network, int64_t time, int64_t counter) {
+  raingauge_Reading reading = {.station = STATION, .time = time, .counter = counter};
+  raingauge_UpdateOrRefusal result = raingauge_Network_push(network, &reading, time);
+  EXPECT(result.kind == raingauge_UpdateOrRefusal_ok);
+  return result.ok;
+}
+
+static void test_counter(void) {
+  raingauge_Network network;
+  start(&network);
+  EXPECT(report(&network, 0, 65535).verdict == raingauge_Verdict_first);
+
+  raingauge_Update update = report(&network, 60, 2);
+  EXPECT(update.interval.is_some && update.interval.value.change == raingauge_Change_rolled_over);
+  EXPECT(update.interval.value.tips == 3 && !raingauge_Interval_is_gap(&update.interval.value));
+  EXPECT(report(&network, 60, 2).verdict == raingauge_Verdict_repeated);
+  raingauge_drop_Network(&network);
+}
+
+// None of these calls is inside raingauge_TRY, so one that stopped would abort the test.
+static void test_bad_input(void) {
+  raingauge_Network network;
+  start(&network);
+
+  raingauge_Settings blank = {0};
+  raingauge_NothingOrBadStation added = raingauge_Network_add_station(&network, 8, &blank);
+  EXPECT(added.kind == raingauge_NothingOrBadStation_failed);
+  EXPECT(added.failed.kind == raingauge_BadStation_gauge);
+  EXPECT(added.failed.gauge == raingauge_BadGauge_counter_size);
+
+  raingauge_Reading garbled = {.station = STATION, .time = INT64_MIN, .counter = INT64_MAX};
+  raingauge_UpdateOrRefusal result = raingauge_Network_push(&network, &garbled, INT64_MIN);
+  EXPECT(result.kind == raingauge_UpdateOrRefusal_failed);
+  EXPECT(result.failed == raingauge_Refusal_time_out_of_range);
+  raingauge_drop_Network(&network);
+}
+
+int main(void) {
+  test_counter();
+  test_bad_input();
+}

@@ -1,0 +1,44 @@
+import ./gauge { Gauge }
+import ./helpers { usual_gauge, usual_settings }
+
+fn two_stations() -> Network {
+  var network = Network.new()
+  for id in [u64(1), 2] { network.add_station(id, usual_settings) }
+  network
+}
+
+// Pushes a reading that arrives at once.
+fn Network.report(edit self, station: u64, time: Int, counter: Int) -> Update {
+  @push(Reading { station, time, counter }, time)
+}
+
+test "each station has its own counter" {
+  var network = two_stations()
+  _ = network.report(1, 0, 100)
+  _ = network.report(2, 0, 9000)
+  expect network.report(1, 60, 103).interval?.tips == 3
+  expect network.report(2, 60, 9001).interval?.tips == 1
+}
+
+test "a station can't be added twice, or with a bad gauge" {
+  var network = two_stations()
+  expect network.add_station(1, usual_settings) fails :already_added
+
+  gauge = Gauge { ..usual_gauge, max_silence: 0 }
+  expect network.add_station(3, Settings { ..usual_settings, gauge }) fails :gauge(:max_silence)
+  expect network.report(3, 0, 0) fails :unknown_station
+}
+
+test "a reading that's out of range is refused" {
+  var network = two_stations()
+  expect network.report(1, each(-1, Int.min_value(), Int.max_value()), 0) fails :time_out_of_range
+  expect network.report(1, 0, each(-1, 65_536)) fails :counter_out_of_range
+  expect network.report(1, 0, 65_535).verdict == :first
+}
+
+test "a reading from the future doesn't make the true ones late" {
+  var network = two_stations()
+  _ = network.report(1, 1000, 5)
+  expect network.push(Reading { station: 1, time: 1121, counter: 5 }, 1060) fails :time_in_future
+  expect network.push(Reading { station: 1, time: 1120, counter: 6 }, 1060).verdict == :counted
+}
