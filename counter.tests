@@ -29,3 +29,29 @@ test "one garbled count costs no rain" {
   expect follow([(0, 10), (60, each(500, 30_000)), (120, 12)])
     == [(:first, 0), (:held, 0), (:counted, 2)]
 }
+
+test "a garbled count at the top of the range isn't taken for a rollover" {
+  expect follow([(0, 10), (60, 65_535), (120, 12)]) == [(:first, 0), (:held, 0), (:counted, 2)]
+}
+
+test "a jump never turns into rain, however late the next reading is" {
+  expect follow([(0, 10), (60, 5000), (each(120, 86_400), 5002)])
+    == [(:first, 0), (:held, 0), (:counted, 2)]
+}
+
+test "a jump leaves a gap that reaches back to the last good reading" {
+  var counter = Counter.new(usual_gauge)
+  _ = counter.advance(Sample { time: 0, counter: 10 })
+  _ = counter.advance(Sample { time: 600, counter: 5000 })
+  expect counter.advance(Sample { time: 660, counter: 5001 }).1
+    == Interval { start: 0, end: 660, change: :jumped, is_outage: true, tips: 1, micrometers: 200 }
+}
+
+test "a held report can't vouch for itself by being sent again" {
+  expect follow([(0, 10), (60, 5000), (60, 5000), (120, 11)])
+    == [(:first, 0), (:held, 0), (:repeated, 0), (:counted, 1)]
+}
+
+test "a garbled count doesn't turn a rollover into a restart" {
+  expect follow([(0, 65_530), (60, 30_000), (120, 2)]) == [(:first, 0), (:held, 0), (:counted, 8)]
+}

@@ -64,6 +64,9 @@ pub type Change =
   | rolled_over_or_restarted
   // It read 0 on both sides of an outage, as it would if a restart had wiped out some rain.
   | unchanged_or_restarted
+  // It leapt to a value that no rain explains, and went on from there, as when a logger is
+  // replaced. Only the tips since the leap are counted.
+  | jumped
 
 // The time between two readings, and the rain that's known to have fallen in it.
 pub data Interval {
@@ -80,12 +83,16 @@ pub data Interval {
 export fn Interval.may_miss_rain(self) -> Bool {
   match @change {
     :unchanged | :advanced | :rolled_over => false
-    :restarted | :rolled_over_or_restarted | :unchanged_or_restarted => true
+    :restarted | :rolled_over_or_restarted | :unchanged_or_restarted | :jumped => true
   }
 }
 
 // Returns whether the record has a hole here, because either reports or tips went missing.
 export fn Interval.is_gap(self) -> Bool { @is_outage or @may_miss_rain() }
+
+pub fn Gauge.is_outage(self, from: Sample, to: Sample) -> Bool {
+  to.time - from.time > @max_silence
+}
 
 // Returns none if no believable rain would take the counter from one sample to the other.
 pub fn interval_between(gauge: ValidGauge, from: Sample, to: Sample) -> Interval? {
@@ -93,7 +100,7 @@ pub fn interval_between(gauge: ValidGauge, from: Sample, to: Sample) -> Interval
   require from.counter < gauge.counter_size and to.counter < gauge.counter_size
 
   seconds = to.time - from.time
-  is_outage = seconds > gauge.max_silence
+  is_outage = gauge.is_outage(from, to)
 
   // A bucket that was nearly full tips at once, which allows one more than the rate does.
   most_tips = gauge.max_tips_per_minute * seconds / 60 + 1
