@@ -11,4 +11,4 @@ pub const usual_gauge = Gauge {
   max_clock_lead: 60,
 }
 
-pub const usual_settings = Settings { gauge: usual_gauge }
+pub const usual_settings = Settings { gauge: usual_gauge, dry_spell: 3600 }

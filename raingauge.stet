@@ -5,6 +5,7 @@
 
 import ./gauge { Sample, Time }
 import ./station { BadStation, Settings, Station, Update }
+import ./storm { Storm }
 
 // One report from a gauge. It may hold any numbers, since a garbled one has to be refused without
 // stopping the daemon.
@@ -19,6 +20,8 @@ pub type Refusal =
   | time_in_future
   | counter_out_of_range
 
+pub data UnknownStation { id: u64 }
+
 // Any number of stations, each with its own settings.
 pub type Network { stations: Map<u64, Station> }
 
@@ -28,6 +31,19 @@ export fn Network.new() -> Network { Network { stations: Map() } }
 export fn Network.add_station(edit self, id: u64, settings: Settings) fails BadStation {
   if @stations.has(id) { fail :already_added }
   @stations[id] = Station.new(settings)
+}
+
+// Stops following a station, and returns its open storm, if it has one, so that no rain is lost.
+// Call it for each station before the daemon exits.
+export fn Network.remove_station(edit self, id: u64) -> Storm? fails UnknownStation {
+  station = @stations.swap_remove(id) else fail UnknownStation { id }
+  station.cutter.summary(:cut_short)
+}
+
+// Returns the station's open storm as it stands, if it has one.
+export fn Network.open_storm(self, id: u64) -> Storm? fails UnknownStation {
+  station = @stations.get(id) else fail UnknownStation { id }
+  station.cutter.summary(:still_open)
 }
 
 // Takes in a reading that arrived at `now`, by the daemon's clock, and returns what it showed.

@@ -42,3 +42,14 @@ test "a reading from the future doesn't make the true ones late" {
   expect network.push(Reading { station: 1, time: 1121, counter: 5 }, 1060) fails :time_in_future
   expect network.push(Reading { station: 1, time: 1120, counter: 6 }, 1060).verdict == :counted
 }
+
+test "removing a station hands over its open storm" {
+  var network = two_stations()
+  _ = network.report(1, 0, 100)
+  _ = network.report(1, 60, 103)
+  expect network.open_storm(1) is some(storm) and storm.tips == 3 and storm.ending == :still_open
+  expect network.remove_station(1) is some(storm) and storm.tips == 3 and storm.ending == :cut_short
+  expect network.remove_station(1) fails UnknownStation { id: 1 }
+  expect network.open_storm(1) fails UnknownStation { id: 1 }
+  expect network.open_storm(2) is none and network.remove_station(2) is none
+}

@@ -17,6 +17,7 @@ enum { STATION = 7 };
 static const raingauge_Settings settings = {
   .gauge = {.counter_size = 65536, .rollover_margin = 200, .max_tips_per_minute = 20,
             .micrometers_per_tip = 200, .max_silence = 600, .max_clock_lead = 60},
+  .dry_spell = 3600,
 };
 
 static void start(raingauge_Network *network) {
