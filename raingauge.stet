@@ -55,3 +55,20 @@ export fn Network.push(edit self, reading: Reading, now: Int) -> Update fails Re
 
   station.push(Sample { time, counter: reading.counter })
 }
+
+// A station whose reports have stopped, or have never begun.
+pub data Silence {
+  station: u64,
+  // The time of its last good reading, if it has sent one.
+  since: Time?,
+}
+
+// Returns the stations that are in an outage at `now`, in no particular order. A gap is only
+// reported once it's over, so call this on a timer to hear of those that are under way.
+export fn Network.silent_stations(self, now: Int) -> List<Silence> {
+  @stations.filter_map((id, station) => {
+    last = station.counter.last else return Silence { station: id, since: none }
+    if now <= last.time or now - last.time <= station.counter.gauge.max_silence { return none }
+    Silence { station: id, since: last.time }
+  })
+}

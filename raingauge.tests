@@ -53,3 +53,12 @@ test "removing a station hands over its open storm" {
   expect network.open_storm(1) fails UnknownStation { id: 1 }
   expect network.open_storm(2) is none and network.remove_station(2) is none
 }
+
+test "a station is silent before its first report, and once the next is overdue" {
+  var network = two_stations()
+  _ = network.report(1, 1000, 5)
+  unheard = Silence { station: 2, since: none }
+  expect network.silent_stations(each(Int.min_value(), 1600)) == [unheard]
+  expect network.silent_stations(each(1601, Int.max_value()))
+    == [Silence { station: 1, since: 1000 }, unheard]
+}

@@ -52,3 +52,24 @@ test "a gauge that comes back from each outage at 0 shows nothing" {
 test "a dry spell has to have a length" {
   expect Station.new(Settings { ..usual_settings, dry_spell: 0 }) fails :dry_spell
 }
+
+test "a storm lists its gaps, and none from before it" {
+  readings: List<(Int, Size)> = [(0, 50), (100, 50), (110, 52), (130, 55), (140, 1), (300, 1)]
+  expect storms(readings) is [storm]
+    and storm.tips == 6
+    and storm.gaps.map(gap => (gap.start / 60, gap.end / 60, gap.change, gap.tips))
+      == [(110, 130, :advanced, 3), (130, 140, :restarted, 1), (140, 300, :unchanged, 0)]
+}
+
+test "a storm's start is only sure after a whole dry spell" {
+  expect storms([(0, 5), (60, 5), (70, 6), (200, 6)]) is [sure] and not sure.may_have_begun_earlier
+  expect storms([(0, 5), (59, 5), (69, 6), (200, 6)]) is [early] and early.may_have_begun_earlier
+  expect storms([(0, 500), (90, 500), (100, 0), (110, 1), (200, 1)]) is [restarted]
+    and restarted.may_have_begun_earlier
+}
+
+test "a storm says so if an outage could have hidden a dry spell" {
+  expect storms([(0, 5), (10, 6), (60, 9), (200, 9)]) is [one] and not one.may_be_several
+  expect storms([(0, 5), (10, 6), (61, 9), (200, 9)]) is [joined] and joined.may_be_several
+  expect storms([(0, 5), (500, 9), (600, 9)]) is [unseen] and unseen.may_be_several
+}

@@ -17,6 +17,33 @@ pub data Storm {
   tips: Int,
   micrometers: Int,
   ending: Ending,
+  // Each gap from the start until the storm closed, oldest first. If one of them may miss rain,
+  // the totals are lower bounds.
+  gaps: List<Interval>,
+  // The counter didn't show a whole dry spell before the start.
+  may_have_begun_earlier: Bool,
+  // The reports can't rule out a whole dry spell between two of the tips.
+  may_be_several: Bool,
+}
+
+type OpenStorm {
+  start: Time,
+  last_rain: Interval,
+  may_have_begun_earlier: Bool,
+  may_be_several: Bool = false,
+  tips: Int = 0,
+  micrometers: Int = 0,
+  gaps: List<Interval> = [],
+}
+
+fn OpenStorm.add(edit self, interval: Interval, dry_spell: Int) {
+  if interval.is_gap() { @gaps.push(interval) }
+  if interval.tips == 0 { return }
+
+  if interval.end - @last_rain.start > dry_spell { @may_be_several = true }
+  @last_rain = interval
+  @tips += interval.tips
+  @micrometers += interval.micrometers
 }
 
 pub type Cutter {
@@ -24,30 +51,19 @@ pub type Cutter {
   // How long the counter has stood still, up to the last interval's end. An interval that may have
   // hidden rain starts the count again, just as rain does.
   pub readonly dry_seconds: Int = 0,
-  open: Storm? = none,
+  open: OpenStorm? = none,
 }
 
 pub fn Cutter.new(dry_spell: Int) -> Cutter { Cutter { dry_spell } }
 
 // Takes in the interval that follows the last one, and returns the storm that it closes, if any.
 pub fn Cutter.add(edit self, interval: Interval) -> Storm? {
-  if interval.tips > 0 {
-    if @open is none {
-      @open = Storm {
-        start: interval.start,
-        end: interval.end,
-        tips: 0,
-        micrometers: 0,
-        ending: :still_open,
-      }
-    }
-
-    if edit @open is some(storm) {
-      storm.end = interval.end
-      storm.tips += interval.tips
-      storm.micrometers += interval.micrometers
-    }
+  if @open is none and interval.tips > 0 {
+    may_have_begun_earlier = @dry_seconds < @dry_spell
+    @open = OpenStorm { start: interval.start, last_rain: interval, may_have_begun_earlier }
   }
+
+  if edit @open is some(storm) { storm.add(interval, @dry_spell) }
 
   is_dry = interval.change is :unchanged
   @dry_seconds = if is_dry { @dry_seconds + (interval.end - interval.start) } else { 0 }
@@ -60,5 +76,15 @@ pub fn Cutter.add(edit self, interval: Interval) -> Storm? {
 
 // Describes the storm that's open, if there is one.
 pub fn Cutter.summary(self, ending: Ending) -> Storm? {
-  @open.map(storm => Storm { ..storm, ending })
+  storm = try @open
+  Storm {
+    start: storm.start,
+    end: storm.last_rain.end,
+    tips: storm.tips,
+    micrometers: storm.micrometers,
+    ending,
+    gaps: storm.gaps,
+    may_have_begun_earlier: storm.may_have_begun_earlier,
+    may_be_several: storm.may_be_several,
+  }
 }
