@@ -3,16 +3,23 @@
 import ./counter { Counter, Verdict }
 import ./gauge { BadGauge, Gauge, Interval, Sample, ValidGauge }
 import ./storm { Cutter, Storm }
+import ./window { Period }
 
 // How to read one station, and what to watch for there.
 pub data Settings {
   gauge: Gauge,
   // A storm closes once the counter has shown this many seconds without a tip. At least 1.
   dry_spell: Int,
+  periods: List<Period> = [],
 }
 
 // Why a station can't be added.
-pub type BadStation = already_added | gauge(BadGauge) | dry_spell
+pub type BadStation =
+  | already_added
+  | gauge(BadGauge)
+  | dry_spell
+  // The index of a period that's out of range.
+  | period(Size)
 
 // All that one reading brought.
 pub data Update {
@@ -28,7 +35,12 @@ pub type Station { pub readonly counter: Counter, pub readonly cutter: Cutter }
 pub fn Station.new(settings: Settings) -> Station fails BadStation {
   if settings.gauge.problem() is some(field) { fail :gauge(field) }
   if settings.dry_spell < 1 { fail :dry_spell }
-  Station { counter: Counter.new(settings.gauge), cutter: Cutter.new(settings.dry_spell) }
+  if settings.periods.find_where(period => not period.is_valid()) is some(index) {
+    fail :period(index)
+  }
+
+  cutter = Cutter.new(settings.dry_spell, settings.periods)
+  Station { counter: Counter.new(settings.gauge), cutter }
 }
 
 pub fn Station.push(edit self, sample: Sample) -> Update {

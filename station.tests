@@ -73,3 +73,17 @@ test "a storm says so if an outage could have hidden a dry spell" {
   expect storms([(0, 5), (10, 6), (61, 9), (200, 9)]) is [joined] and joined.may_be_several
   expect storms([(0, 5), (500, 9), (600, 9)]) is [unseen] and unseen.may_be_several
 }
+
+test "a period has to have a length" {
+  periods: List<Period> = [Period { length: 1 }, Period { length: 0 }]
+  expect Station.new(Settings { ..usual_settings, periods }) fails :period(1)
+}
+
+test "each storm has its own peak for each period" {
+  periods: List<Period> = [Period { length: 600 }, Period { length: 86_400 }]
+  var station = Station.new(Settings { ..usual_settings, periods })
+  updates = station.feed([(0, 5), (10, 9), (20, 10), (90, 10), (100, 12), (200, 12)])
+  closed = updates.filter_map(update => update.closed)
+  expect closed.map(storm => storm.peaks.filter_map(peak => peak.wettest?.micrometers))
+    == [[800, 1000], [400, 400]]
+}

@@ -1,6 +1,7 @@
 // Divides one station's rain into storms at its long dry spells.
 
 import ./gauge { Interval, Time }
+import ./window { Peak, Period, Window }
 
 pub type Ending =
   | still_open
@@ -17,6 +18,8 @@ pub data Storm {
   tips: Int,
   micrometers: Int,
   ending: Ending,
+  // One for each of the station's periods, in their order.
+  peaks: List<Peak>,
   // Each gap from the start until the storm closed, oldest first. If one of them may miss rain,
   // the totals are lower bounds.
   gaps: List<Interval>,
@@ -29,6 +32,7 @@ pub data Storm {
 type OpenStorm {
   start: Time,
   last_rain: Interval,
+  windows: List<Window>,
   may_have_begun_earlier: Bool,
   may_be_several: Bool = false,
   tips: Int = 0,
@@ -37,6 +41,7 @@ type OpenStorm {
 }
 
 fn OpenStorm.add(edit self, interval: Interval, dry_spell: Int) {
+  for edit window in @windows { window.add(interval) }
   if interval.is_gap() { @gaps.push(interval) }
   if interval.tips == 0 { return }
 
@@ -48,19 +53,24 @@ fn OpenStorm.add(edit self, interval: Interval, dry_spell: Int) {
 
 pub type Cutter {
   pub readonly dry_spell: Int,
+  periods: List<Period>,
   // How long the counter has stood still, up to the last interval's end. An interval that may have
   // hidden rain starts the count again, just as rain does.
   pub readonly dry_seconds: Int = 0,
   open: OpenStorm? = none,
 }
 
-pub fn Cutter.new(dry_spell: Int) -> Cutter { Cutter { dry_spell } }
+pub fn Cutter.new(dry_spell: Int, periods: [Period]) -> Cutter { Cutter { dry_spell, periods } }
 
 // Takes in the interval that follows the last one, and returns the storm that it closes, if any.
 pub fn Cutter.add(edit self, interval: Interval) -> Storm? {
   if @open is none and interval.tips > 0 {
-    may_have_begun_earlier = @dry_seconds < @dry_spell
-    @open = OpenStorm { start: interval.start, last_rain: interval, may_have_begun_earlier }
+    @open = OpenStorm {
+      start: interval.start,
+      last_rain: interval,
+      windows: @periods.map(period => Window.new(period)),
+      may_have_begun_earlier: @dry_seconds < @dry_spell,
+    }
   }
 
   if edit @open is some(storm) { storm.add(interval, @dry_spell) }
@@ -83,6 +93,7 @@ pub fn Cutter.summary(self, ending: Ending) -> Storm? {
     tips: storm.tips,
     micrometers: storm.micrometers,
     ending,
+    peaks: storm.windows.map(window => window.peak()),
     gaps: storm.gaps,
     may_have_begun_earlier: storm.may_have_begun_earlier,
     may_be_several: storm.may_be_several,
