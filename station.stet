@@ -3,7 +3,7 @@
 import ./counter { Counter, Verdict }
 import ./gauge { BadGauge, Gauge, Interval, Sample, ValidGauge }
 import ./storm { Cutter, Storm }
-import ./window { Period }
+import ./window { Crossing, Period }
 
 // How to read one station, and what to watch for there.
 pub data Settings {
@@ -26,6 +26,8 @@ pub data Update {
   verdict: Verdict,
   // The time since the last counted reading, if this one was counted. It may be a gap.
   interval: Interval? = none,
+  // In the order of the station's periods, and then of each one's thresholds.
+  crossings: List<Crossing> = [],
   // The storm whose dry spell this reading completed.
   closed: Storm? = none,
 }
@@ -48,5 +50,6 @@ pub fn Station.push(edit self, sample: Sample) -> Update {
 
   (verdict, counted) = @counter.advance(sample)
   interval = counted else return Update { verdict }
-  Update { verdict, interval, closed: @cutter.add(interval) }
+  crossings = @cutter.add(interval)
+  Update { verdict, interval, crossings, closed: @cutter.close_if_dry() }
 }

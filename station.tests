@@ -74,8 +74,9 @@ test "a storm says so if an outage could have hidden a dry spell" {
   expect storms([(0, 5), (500, 9), (600, 9)]) is [unseen] and unseen.may_be_several
 }
 
-test "a period has to have a length" {
-  periods: List<Period> = [Period { length: 1 }, Period { length: 0 }]
+test "a period has to have a length, and its thresholds a depth" {
+  bad = each(Period { length: 0 }, Period { length: 1, thresholds: [5, 0] })
+  periods: List<Period> = [Period { length: 1 }, bad]
   expect Station.new(Settings { ..usual_settings, periods }) fails :period(1)
 }
 

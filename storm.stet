@@ -1,7 +1,7 @@
 // Divides one station's rain into storms at its long dry spells.
 
 import ./gauge { Interval, Time }
-import ./window { Peak, Period, Window }
+import ./window { Crossing, Peak, Period, Window }
 
 pub type Ending =
   | still_open
@@ -40,15 +40,18 @@ type OpenStorm {
   gaps: List<Interval> = [],
 }
 
-fn OpenStorm.add(edit self, interval: Interval, dry_spell: Int) {
-  for edit window in @windows { window.add(interval) }
+fn OpenStorm.add(edit self, interval: Interval, dry_spell: Int) -> List<Crossing> {
   if interval.is_gap() { @gaps.push(interval) }
-  if interval.tips == 0 { return }
+  if interval.tips > 0 {
+    if interval.end - @last_rain.start > dry_spell { @may_be_several = true }
+    @last_rain = interval
+    @tips += interval.tips
+    @micrometers += interval.micrometers
+  }
 
-  if interval.end - @last_rain.start > dry_spell { @may_be_several = true }
-  @last_rain = interval
-  @tips += interval.tips
-  @micrometers += interval.micrometers
+  var crossings = List<Crossing>()
+  for edit window in @windows { crossings.append(window.add(interval)) }
+  crossings
 }
 
 pub type Cutter {
@@ -62,21 +65,27 @@ pub type Cutter {
 
 pub fn Cutter.new(dry_spell: Int, periods: [Period]) -> Cutter { Cutter { dry_spell, periods } }
 
-// Takes in the interval that follows the last one, and returns the storm that it closes, if any.
-pub fn Cutter.add(edit self, interval: Interval) -> Storm? {
+// Takes in the interval that follows the last one, and returns the thresholds that it crosses.
+pub fn Cutter.add(edit self, interval: Interval) -> List<Crossing> {
+  is_dry = interval.change is :unchanged
+  dry_before = @dry_seconds
+  @dry_seconds = if is_dry { dry_before + (interval.end - interval.start) } else { 0 }
+
   if @open is none and interval.tips > 0 {
     @open = OpenStorm {
       start: interval.start,
       last_rain: interval,
       windows: @periods.map(period => Window.new(period)),
-      may_have_begun_earlier: @dry_seconds < @dry_spell,
+      may_have_begun_earlier: dry_before < @dry_spell,
     }
   }
 
-  if edit @open is some(storm) { storm.add(interval, @dry_spell) }
+  edit storm = @open else return []
+  storm.add(interval, @dry_spell)
+}
 
-  is_dry = interval.change is :unchanged
-  @dry_seconds = if is_dry { @dry_seconds + (interval.end - interval.start) } else { 0 }
+// Closes the open storm and returns it, if the counter has shown a whole dry spell.
+pub fn Cutter.close_if_dry(edit self) -> Storm? {
   if @dry_seconds < @dry_spell { return none }
 
   closed = @summary(:dry_spell)

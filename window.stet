@@ -13,9 +13,11 @@ pub data Period {
   // False for a short period, which never counts an outage's rain. True for a long one, which
   // counts it while the whole outage lies inside the period.
   counts_outages: Bool = false,
+  // The depths to announce, in micrometers, each at least 1.
+  thresholds: List<Int> = [],
 }
 
-pub fn Period.is_valid(self) -> Bool { @length >= 1 }
+pub fn Period.is_valid(self) -> Bool { @length >= 1 and @thresholds.all(depth => depth >= 1) }
 
 // Rain that fell between two readings, which are at most a period's length apart.
 pub data Stretch { start: Time, end: Time, micrometers: Int }
@@ -30,6 +32,9 @@ pub data Peak {
   micrometers_left_out: Int,
 }
 
+// A period's rain has reached a threshold, and was below it at the reading before.
+pub data Crossing { length: Int, threshold: Int, rain: Stretch }
+
 pub type Window {
   period: Period,
   // The rain that's inside the period now, oldest first.
@@ -42,17 +47,16 @@ pub type Window {
 
 pub fn Window.new(period: Period) -> Window { Window { period } }
 
-// Slides the period to the end of the interval that follows the last one.
-pub fn Window.add(edit self, interval: Interval) {
-  while @recent.first() is some(oldest) and interval.end - oldest.start > @period.length {
-    @micrometers -= oldest.micrometers
-    @recent.pop_front()
-  }
+// Slides the period to the end of the interval that follows the last one, and returns the
+// thresholds that this crosses.
+pub fn Window.add(edit self, interval: Interval) -> List<Crossing> {
+  before = @micrometers
+  @slide_to(interval.end)
 
-  if interval.tips == 0 { return }
+  if interval.tips == 0 { return [] }
   if not @period.can_count(interval) {
     @micrometers_left_out += interval.micrometers
-    return
+    return []
   }
 
   @recent.push_back(Stretch {
@@ -63,8 +67,18 @@ pub fn Window.add(edit self, interval: Interval) {
 
   @micrometers += interval.micrometers
 
-  if @micrometers > (@wettest?.micrometers else 0) {
-    @wettest = Stretch { start: @recent[0].start, end: interval.end, micrometers: @micrometers }
+  rain = Stretch { start: @recent[0].start, end: interval.end, micrometers: @micrometers }
+  if rain.micrometers > (@wettest?.micrometers else 0) { @wettest = rain }
+
+  @period.thresholds
+    .filter(threshold => before < threshold <= rain.micrometers)
+    .map(threshold => Crossing { length: @period.length, threshold, rain })
+}
+
+fn Window.slide_to(edit self, end: Time) {
+  while @recent.first() is some(oldest) and end - oldest.start > @period.length {
+    @micrometers -= oldest.micrometers
+    @recent.pop_front()
   }
 }
 

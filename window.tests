@@ -11,7 +11,7 @@ fn stretch(from: Int, to: Int, micrometers: Int) -> Stretch {
 
 fn peak_of(period: Period, intervals: [Interval]) -> Peak {
   var window = Window.new(period)
-  for interval in intervals { window.add(interval) }
+  for interval in intervals { _ = window.add(interval) }
   window.peak()
 }
 
@@ -43,4 +43,29 @@ test "a long period counts an outage only if all of it fits" {
 test "a period that's shorter than the time between reports has no peak" {
   expect peak_of(Period { length: 60 }, [rain(0, 5, 7)])
     == Peak { length: 60, wettest: none, micrometers_left_out: 7 }
+}
+
+// Returns the minute of each crossing, its threshold and the rain that reached it.
+fn crossings_of(intervals: [Interval]) -> List<(Int, Int, Int)> {
+  var window = Window.new(Period { ..half_hour, thresholds: [10, 20] }), all = List<Crossing>()
+  for interval in intervals { all.append(window.add(interval)) }
+  all.map(crossing => (crossing.rain.end / 60, crossing.threshold, crossing.rain.micrometers))
+}
+
+test "a threshold is announced when it's reached, and not while the rain stays above it" {
+  expect crossings_of([rain(0, 10, 9), rain(10, 20, 1), rain(20, 30, 4), rain(30, 40, 5)])
+    == [(20, 10, 10)]
+}
+
+test "one report can cross several thresholds" {
+  expect crossings_of([rain(0, 10, 25)]) == [(10, 10, 25), (10, 20, 25)]
+}
+
+test "a second burst is announced again" {
+  expect crossings_of([rain(0, 10, 12), rain(10, 40, 0), rain(40, 50, 11)])
+    == [(10, 10, 12), (50, 10, 11)]
+}
+
+test "an outage's rain raises no short-period alarm" {
+  expect crossings_of([rain(0, 11, 500), rain(11, 12, 1)]).is_empty()
 }

@@ -14,10 +14,17 @@
 
 enum { STATION = 7 };
 
+static int64_t thresholds[] = {5000};
+static raingauge_Period periods[] = {
+  {.length = 900, .thresholds = {.data = thresholds, .size = 1}},
+  {.length = 86400, .counts_outages = true},
+};
+
 static const raingauge_Settings settings = {
   .gauge = {.counter_size = 65536, .rollover_margin = 200, .max_tips_per_minute = 20,
             .micrometers_per_tip = 200, .max_silence = 600, .max_clock_lead = 60},
   .dry_spell = 3600,
+  .periods = {.data = periods, .size = 2},
 };
 
 static void start(raingauge_Network *network) {
@@ -45,6 +52,45 @@ static void test_counter(void) {
   raingauge_drop_Network(&network);
 }
 
+static void test_storm(void) {
+  raingauge_Network network;
+  start(&network);
+  report(&network, 0, 100);
+
+  raingauge_Update burst = report(&network, 300, 130);
+  EXPECT(burst.crossings.size == 1 && burst.crossings.data[0].length == 900);
+  EXPECT(burst.crossings.data[0].threshold == 5000);
+  EXPECT(burst.crossings.data[0].rain.micrometers == 6000);
+  raingauge_drop_Update(&burst);
+
+  raingauge_SilenceList silent = raingauge_Network_silent_stations(&network, 2000);
+  EXPECT(silent.size == 1 && silent.data[0].station == STATION && silent.data[0].since.value == 300);
+  raingauge_drop_SilenceList(&silent);
+
+  raingauge_Update outage = report(&network, 3000, 330);
+  EXPECT(outage.interval.value.is_outage && outage.crossings.size == 0 && !outage.closed.is_some);
+  raingauge_drop_Update(&outage);
+
+  raingauge_StormOrNoneOrUnknownStation open = raingauge_Network_open_storm(&network, STATION);
+  EXPECT(open.kind == raingauge_StormOrNoneOrUnknownStation_ok && open.ok.value.tips == 230);
+  raingauge_drop_StormOrNone(&open.ok);
+
+  raingauge_Update dry = report(&network, 6600, 330);
+  const raingauge_Storm *storm = &dry.closed.value;
+  EXPECT(dry.closed.is_some && storm->micrometers == 46000 && storm->gaps.size == 2);
+  EXPECT(storm->peaks.data[0].wettest.value.micrometers == 6000);
+  EXPECT(storm->peaks.data[0].micrometers_left_out == 40000);
+  EXPECT(storm->peaks.data[1].wettest.value.micrometers == 46000);
+  raingauge_drop_Update(&dry);
+
+  report(&network, 6660, 331);
+  raingauge_StormOrNoneOrUnknownStation last = raingauge_Network_remove_station(&network, STATION);
+  EXPECT(last.kind == raingauge_StormOrNoneOrUnknownStation_ok && last.ok.is_some);
+  EXPECT(last.ok.value.tips == 1 && last.ok.value.ending == raingauge_Ending_cut_short);
+  raingauge_drop_StormOrNone(&last.ok);
+  raingauge_drop_Network(&network);
+}
+
 // None of these calls is inside raingauge_TRY, so one that stopped would abort the test.
 static void test_bad_input(void) {
   raingauge_Network network;
@@ -65,5 +111,6 @@ static void test_bad_input(void) {
 
 int main(void) {
   test_counter();
+  test_storm();
   test_bad_input();
 }
