@@ -1,0 +1,208 @@
+// Makes up weather, sends it through a gauge and a bad modem, and compares the library's answers
+// with the rain that really fell and with a slow, plain model.
+
+import random
+import ../helpers { usual_gauge }
+import ../raingauge { Network, Reading }
+import ../station { Settings }
+import ../storm { Storm }
+import ../window { Crossing, Peak, Period, Stretch }
+
+const minutes = 900
+const dry_spell = 2400
+
+const periods: List<Period> = [
+  Period { length: 120, thresholds: [2000] },
+  Period { length: 900, thresholds: [12_000, 4000] },
+  Period { length: 3600, counts_outages: true, thresholds: [30_000] },
+]
+
+// What the gauge can know about the time between two reports that got through.
+data Span { start: Int, end: Int, tips: Int, has_restart: Bool, ends_at_zero: Bool = false }
+
+data World {
+  // The tips that really fell in each minute.
+  rain: List<Int> = [],
+  readings: List<Reading> = [],
+  spans: List<Span> = [],
+}
+
+// The counter either rolls over or restarts once, far from its top, so that the readings have just
+// one meaning.
+fn make_world(seed: u64) -> World {
+  var rng = random.new(seed), world = World {}
+  restart_at = if rng.below(2) == 0 { rng.below(minutes) } else { -1 }
+  var counter = if restart_at < 0 { 65_535 - rng.below(200) } else { 30_000 }
+  var span = Span { start: 0, end: 0, tips: 0, has_restart: false }
+  var heaviest = 0, next_report = 1
+  world.readings.push(Reading { station: 1, time: 0, counter })
+
+  for minute in 0..minutes {
+    if minute == restart_at {
+      (counter, span) = (0, Span { ..span, tips: 0, has_restart: true })
+    }
+
+    if rng.below(20) == 0 { heaviest = [0, 0, 0, 1, 3, 20][rng.below(6)] }
+    tips = rng.below(heaviest + 1)
+    world.rain.push(tips)
+    counter = (counter + tips) % 65_536
+    span.tips += tips
+    if minute + 1 < next_report { continue }
+
+    span.end = (minute + 1) * 60
+    span.ends_at_zero = counter == 0
+    world.spans.push(span)
+    world.readings.push(Reading { station: 1, time: span.end, counter })
+    if rng.below(4) == 0 {
+      world.readings.push(world.readings[rng.below(world.readings.size)])
+    }
+
+    span = Span { start: span.end, end: span.end, tips: 0, has_restart: false }
+    next_report = minute + 2 + rng.below(if rng.below(12) == 0 { 80 } else { 5 })
+  }
+
+  world
+}
+
+fn World.true_tips(self, start: Int, end: Int) -> Int { @rain[start / 60..end / 60].sum() }
+
+data Answers { storms: List<Storm> = [], crossings: List<Crossing> = [] }
+
+fn run_library(world: World) -> Answers {
+  var network = Network.new(), answers = Answers {}
+  network.add_station(1, Settings { gauge: usual_gauge, dry_spell, periods })
+  for reading in world.readings {
+    update = network.push(reading, minutes * 60)
+    expect update.crossings.all(crossing => crossing.rain.end == reading.time)
+    answers.crossings.extend(update.crossings)
+    if update.closed is some(storm) {
+      expect world.true_tips(reading.time - dry_spell, reading.time) == 0
+      answers.storms.push(storm)
+    }
+  }
+
+  if network.remove_station(1) is some(storm) { answers.storms.push(storm) }
+  answers
+}
+
+fn Span.is_outage(self) -> Bool { @end - @start > 600 }
+
+// A counter that stays at 0 through an outage looks just like one that restarted.
+fn Span.is_doubtful(self) -> Bool {
+  @has_restart or (@is_outage() and @tips == 0 and @ends_at_zero)
+}
+
+// Returns the indexes of each storm's first span and of the one after its last.
+fn model_storms(spans: [Span]) -> List<(Int, Int)> {
+  var storms = List<(Int, Int)>(), first: Int? = none, dry_since = 0
+  for at, span in spans {
+    if span.tips > 0 or span.is_doubtful() { dry_since = span.end }
+    if span.tips > 0 and first is none { first = at }
+    if first is some(from) and span.end - dry_since >= dry_spell {
+      storms.push((from, at + 1))
+      first = none
+    }
+  }
+
+  if first is some(from) { storms.push((from, spans.size)) }
+  storms
+}
+
+// Returns the rain in the period that ends with the last of a storm's spans.
+fn model_rain(spans: [Span], period: Period) -> Stretch? {
+  end = (try spans.last()).end
+  inside = spans.filter(span => {
+    span.tips > 0
+      and span.start >= end - period.length
+      and (period.counts_outages or not span.is_outage())
+  })
+
+  Stretch { start: (try inside.first()).start, end, micrometers: inside.sum(s => s.tips) * 200 }
+}
+
+fn model_wettest(spans: [Span], period: Period) -> Stretch? {
+  var best: Stretch? = none
+  for count in 1..=spans.size {
+    rain = model_rain(spans[..count], period) else continue
+    if rain.micrometers > (best?.micrometers else 0) { best = rain }
+  }
+
+  best
+}
+
+fn model_crossings(spans: [Span]) -> List<Crossing> {
+  var crossings = List<Crossing>()
+  for count in 1..=spans.size {
+    for period in periods {
+      before = model_rain(spans[..count - 1], period)?.micrometers else 0
+      rain = model_rain(spans[..count], period) else continue
+      for threshold in period.thresholds {
+        if before < threshold and rain.micrometers >= threshold {
+          crossings.push(Crossing { length: period.length, threshold, rain })
+        }
+      }
+    }
+  }
+
+  crossings
+}
+
+fn expect_model_agrees(world: World) {
+  answers = run_library(world)
+  expected = model_storms(world.spans)
+  expect answers.storms.size == expected.size
+
+  var crossings = List<Crossing>()
+  for index, (from, to) in expected {
+    storm = answers.storms[index]
+    spans = world.spans[from..to]
+    expect storm.start == spans[0].start
+    expect storm.end == spans.last_where(span => span.tips > 0)?.end
+    expect storm.tips == spans.sum(span => span.tips) and storm.micrometers == storm.tips * 200
+    expect storm.peaks.map(peak => peak.wettest) == periods.map(p => model_wettest(spans, p))
+
+    var gaps = List<(Int, Int)>()
+    for span in spans {
+      if span.is_outage() or span.has_restart { gaps.push((span.start, span.end)) }
+    }
+
+    expect storm.gaps.map(gap => (Int(gap.start), Int(gap.end))) == gaps
+    crossings.append(model_crossings(spans))
+  }
+
+  expect answers.crossings == crossings
+}
+
+test "storms, gaps, peaks and crossings agree with a plain model" (seed: u64) {
+  set_time_limit(120s)
+  expect_model_agrees(make_world(seed))
+}
+
+test "the model agrees when the counter rolls over to exactly 0 before an outage" {
+  expect_model_agrees(make_world(8_589_934_848))
+}
+
+test "nothing is reported that didn't fall, and nothing is missed without a mark" (seed: u64) {
+  set_time_limit(120s)
+  world = make_world(seed)
+  for storm in run_library(world).storms {
+    fell = world.true_tips(storm.start, storm.end)
+    expect storm.tips == fell or (storm.tips < fell and storm.gaps.any(gap => gap.may_miss_rain()))
+
+    for peak in storm.peaks {
+      rain = peak.wettest else continue
+      expect rain.end - rain.start <= peak.length
+      expect rain.micrometers <= world.true_tips(rain.start, rain.end) * 200
+    }
+
+    if not storm.may_have_begun_earlier {
+      expect world.true_tips(storm.start - dry_spell, storm.start) == 0
+    }
+
+    if not storm.may_be_several {
+      for start in storm.start..=storm.end - dry_spell by 60 {
+        expect world.true_tips(start, start + dry_spell) > 0
+      }
+    }
+  }
+}
