@@ -1,6 +1,6 @@
 // Follows one gauge's counter, and turns its readings into intervals that never overlap.
 
-import ./gauge { Interval, Sample, ValidGauge, interval_between }
+import ./gauge { Interval, Sample, Time, ValidGauge, interval_between }
 
 // What became of a reading. Only one that's `counted` can add rain.
 pub type Verdict =
@@ -21,16 +21,49 @@ pub type Counter {
   // The first reading, or the last that was counted.
   pub readonly last: Sample? = none,
   // A held reading that's newer than `last`.
-  suspect: Sample? = none,
+  pub readonly suspect: Sample? = none,
 }
+  claim if @last is some(last) { last.counter < @gauge.counter_size }
+  claim if @suspect is some(suspect) {
+    suspect.counter < @gauge.counter_size and @last is some(last) and last.time < suspect.time
+  }
 
 pub fn Counter.new(gauge: ValidGauge) -> Counter { Counter { gauge } }
 
-pub fn Counter.newest(self) -> Sample? { @suspect else @last }
+// Whether a reading from this time or a later one has already come in.
+pub spec fn Counter.has_reached(self, time: Int) -> Bool {
+  (@last is some(last) and time <= last.time) or (@suspect is some(held) and time <= held.time)
+}
 
 // Returns the interval that the sample ends, if it's counted.
 pub fn Counter.advance(edit self, sample: Sample) -> (Verdict, Interval?) {
   require sample.counter < @gauge.counter_size
+
+  claim @gauge == old @gauge
+
+  // A repeated report adds nothing, whatever came in between.
+  claim every time: Time {
+    @has_reached(time) == (time <= sample.time or (old self).has_reached(time))
+  }
+
+  claim if (old self).has_reached(sample.time) { result.1 is none and identical(self, old self) }
+
+  // Each interval begins where the one before it ended.
+  claim (result.0 is :counted) == (result.1 is not none)
+  claim if result.1 is none and old @last is not none { @last == old @last }
+  claim if result.1 is some(interval) {
+    old @last is some(last) and @last == sample and is_faithful(@gauge, last, sample, interval)
+  }
+
+  // Believable rain is counted in full, across a rollover too, unless a held reading is in the way.
+  claim if old @last is some(last) and old @suspect is none and last.time < sample.time {
+    spec tips = tips_forward(@gauge, last, sample)
+    spec is_in_reach =
+      last.counter <= sample.counter or @gauge.counter_size - last.counter <= @gauge.rollover_margin
+    if is_in_reach and is_believable(@gauge, tips, sample.time - last.time) {
+      result.1 is some(interval) and interval.tips == tips
+    }
+  }
 
   last = @last else {
     @last = sample
@@ -64,4 +97,35 @@ fn least_rain(gauge: ValidGauge, last: Sample, suspect: Sample?, sample: Sample)
 
   is_outage = gauge.is_outage(last, sample)
   Interval { ..onward, start: last.time, change: :jumped, is_outage }
+}
+
+// The tips that take the counter from one sample to the other, if it doesn't restart.
+spec fn tips_forward(gauge: ValidGauge, from: Sample, to: Sample) -> Int {
+  to.counter - from.counter + if to.counter < from.counter { gauge.counter_size } else { 0 }
+}
+
+spec fn is_believable(gauge: ValidGauge, tips: Int, seconds: Int) -> Bool {
+  (tips - 1) * 60 <= gauge.max_tips_per_minute * seconds
+}
+
+// Whether an interval says no more than its two samples show.
+pub spec fn is_faithful(gauge: ValidGauge, from: Sample, to: Sample, interval: Interval) -> Bool {
+  spec seconds = to.time - from.time
+  spec has_passed_zero = to.counter < from.counter and interval.change is not :jumped
+  spec is_near_top = gauge.counter_size - from.counter <= gauge.rollover_margin
+
+  interval.is_sound()
+    and interval.start == from.time
+    and interval.end == to.time
+    and interval.is_outage == (seconds > gauge.max_silence)
+    and interval.micrometers == interval.tips * gauge.micrometers_per_tip
+    and is_believable(gauge, interval.tips, seconds)
+    // A count that isn't marked as doubtful is exactly how far the counter moved.
+    and (interval.may_miss_rain() or interval.tips == tips_forward(gauge, from, to))
+    // A fall from far below the top is never taken for a rollover.
+    and (not has_passed_zero
+      or is_near_top
+      or (interval.may_miss_rain() and interval.tips == to.counter))
+    // A counter that's at 0 after an outage shows nothing.
+    and (interval.change is not :unchanged or not interval.is_outage or to.counter > 0)
 }

@@ -55,3 +55,8 @@ test "a held report can't vouch for itself by being sent again" {
 test "a garbled count doesn't turn a rollover into a restart" {
   expect follow([(0, 65_530), (60, 30_000), (120, 2)]) == [(:first, 0), (:held, 0), (:counted, 8)]
 }
+
+test "a second garbled count takes the place of the first" {
+  expect follow([(0, 10), (60, 5000), (120, 9000), (180, 11)])
+    == [(:first, 0), (:held, 0), (:held, 0), (:counted, 1)]
+}

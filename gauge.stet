@@ -90,6 +90,17 @@ export fn Interval.may_miss_rain(self) -> Bool {
 // Returns whether the record has a hole here, because either reports or tips went missing.
 export fn Interval.is_gap(self) -> Bool { @is_outage or @may_miss_rain() }
 
+// No interval holds more rain than this for each of its seconds.
+pub const most_micrometers_per_second = (fastest_tips_per_minute / 60 + 1) * deepest_tip
+
+// What the rest of the library relies on, of every interval.
+pub spec fn Interval.is_sound(self) -> Bool {
+  @start < @end
+    and 0 <= @tips <= @micrometers <= most_micrometers_per_second * (@end - @start)
+    and (@tips > 0 or @micrometers == 0)
+    and (@change is not :unchanged or @tips == 0)
+}
+
 pub fn Gauge.is_outage(self, from: Sample, to: Sample) -> Bool {
   to.time - from.time > @max_silence
 }
@@ -98,6 +109,10 @@ pub fn Gauge.is_outage(self, from: Sample, to: Sample) -> Bool {
 pub fn interval_between(gauge: ValidGauge, from: Sample, to: Sample) -> Interval? {
   require from.time < to.time
   require from.counter < gauge.counter_size and to.counter < gauge.counter_size
+
+  claim if result is some(interval) {
+    interval.is_sound() and interval.start == from.time and interval.end == to.time
+  }
 
   seconds = to.time - from.time
   is_outage = gauge.is_outage(from, to)
