@@ -1,7 +1,7 @@
 // Puts one station's readings through its counter, and the rain that they show into its storms.
 
 import ./counter { Counter, Verdict }
-import ./gauge { BadGauge, Gauge, Interval, Sample, ValidGauge }
+import ./gauge { BadGauge, Gauge, Interval, Sample, Time }
 import ./storm { Cutter, Storm }
 import ./window { Crossing, Period }
 
@@ -33,6 +33,9 @@ pub data Update {
 }
 
 pub type Station { pub readonly counter: Counter, pub readonly cutter: Cutter }
+  claim every time: Time {
+    if @counter.last is none or @counter.last?.time == time { @cutter.is_at(time) }
+  }
 
 pub fn Station.new(settings: Settings) -> Station fails BadStation {
   if settings.gauge.problem() is some(field) { fail :gauge(field) }

@@ -1,6 +1,6 @@
 // Divides one station's rain into storms at its long dry spells.
 
-import ./gauge { Interval, Time }
+import ./gauge { Interval, Time, most_micrometers_per_second }
 import ./window { Crossing, Peak, Period, Window }
 
 pub type Ending =
@@ -40,7 +40,20 @@ type OpenStorm {
   gaps: List<Interval> = [],
 }
 
+// What holds of a storm that has taken in the intervals up to `time`.
+spec fn OpenStorm.is_at(self, time: Int) -> Bool {
+  0 <= @tips <= @micrometers <= most_micrometers_per_second * time
+    and every window in @windows { window.is_at(time) }
+}
+
 fn OpenStorm.add(edit self, interval: Interval, dry_spell: Int) -> List<Crossing> {
+  proved require interval.is_sound() and @is_at(interval.start)
+  claim @is_at(interval.end)
+  claim @tips == old @tips + interval.tips
+    and @micrometers == old @micrometers + interval.micrometers
+  claim @last_rain == if interval.tips > 0 { interval } else { old @last_rain }
+  claim @gaps == if interval.is_gap() { old @gaps + [interval] } else { old @gaps }
+
   if interval.is_gap() { @gaps.push(interval) }
   if interval.tips > 0 {
     if interval.end - @last_rain.start > dry_spell { @may_be_several = true }
@@ -50,7 +63,14 @@ fn OpenStorm.add(edit self, interval: Interval, dry_spell: Int) -> List<Crossing
   }
 
   var crossings = List<Crossing>()
-  for edit window in @windows { crossings.append(window.add(interval)) }
+  for at, edit window in @windows {
+    invariant every i, each_window in @windows {
+      each_window.is_at(if i < at { interval.end } else { interval.start })
+    }
+
+    crossings.append(window.add(interval))
+  }
+
   crossings
 }
 
@@ -63,10 +83,36 @@ pub type Cutter {
   open: OpenStorm? = none,
 }
 
+// What holds of a cutter that has taken in the intervals up to `time`.
+pub spec fn Cutter.is_at(self, time: Int) -> Bool {
+  spec dry_since = time - @dry_seconds
+
+  @dry_spell >= 1
+    and 0 <= @dry_seconds <= time
+    and (every period in @periods { period.is_valid() })
+    and if @open is some(storm) {
+      storm.is_at(time)
+        and storm.last_rain.end <= dry_since
+        and every gap in storm.gaps { gap.change is :unchanged or gap.end <= dry_since }
+    }
+}
+
+pub spec fn Cutter.open_tips(self) -> Int { @open?.tips else 0 }
+
 pub fn Cutter.new(dry_spell: Int, periods: [Period]) -> Cutter { Cutter { dry_spell, periods } }
 
 // Takes in the interval that follows the last one, and returns the thresholds that it crosses.
 pub fn Cutter.add(edit self, interval: Interval) -> List<Crossing> {
+  proved require interval.is_sound() and @is_at(interval.start)
+  claim @is_at(interval.end) and @dry_spell == old @dry_spell
+  claim @open_tips() == (old self).open_tips() + interval.tips
+  claim @dry_seconds
+    == if interval.change is :unchanged {
+      old @dry_seconds + interval.end - interval.start
+    } else {
+      0
+    }
+
   is_dry = interval.change is :unchanged
   dry_before = @dry_seconds
   @dry_seconds = if is_dry { dry_before + (interval.end - interval.start) } else { 0 }

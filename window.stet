@@ -4,7 +4,7 @@
 // readings lie inside it. Nothing is spread or estimated, and so every depth is one that really
 // fell.
 
-import ./gauge { Interval, Time }
+import ./gauge { Interval, Time, most_micrometers_per_second }
 
 // One length of sliding period.
 pub data Period {
@@ -45,11 +45,68 @@ pub type Window {
   micrometers_left_out: Int = 0,
 }
 
-pub fn Window.new(period: Period) -> Window { Window { period } }
+// What holds of a window that has been slid up to `time`.
+pub spec fn Window.is_at(self, time: Int) -> Bool {
+  spec recent = @recent.items()
+
+  @period.is_valid()
+    and @micrometers == recent.sum(rain => rain.micrometers)
+    and 0 <= @micrometers <= (@wettest?.micrometers else 0)
+    and (@wettest is none or (@wettest is some(rain) and rain.end - rain.start <= @period.length))
+    and 0 <= @micrometers_left_out <= most_micrometers_per_second * time - @micrometers
+    and is_in_order(recent)
+    and every rain in recent { time - @period.length <= rain.start < time }
+}
+
+// Whether each stretch has rain, and the oldest comes first.
+spec fn is_in_order(stretches: [Stretch]) -> Bool {
+  every i, rain in stretches {
+    rain.micrometers > 0 and every j in 0..i { stretches[j].start <= rain.start }
+  }
+}
+
+pub fn Window.new(period: Period) -> Window {
+  claim every time: Time { result.is_at(time) == period.is_valid() }
+
+  Window { period }
+}
 
 // Slides the period to the end of the interval that follows the last one, and returns the
 // thresholds that this crosses.
 pub fn Window.add(edit self, interval: Interval) -> List<Crossing> {
+  proved require interval.is_sound() and @is_at(interval.start)
+  claim @is_at(interval.end) and @period == old @period
+
+  // The period holds just the rain that's wholly inside it, and a short one no outage's.
+  spec period = old @period
+  spec kept = (old @recent.items()).filter(rain => rain.start >= interval.end - period.length)
+  spec is_too_long = interval.end - interval.start > period.length
+  spec is_left_out = is_too_long or (interval.is_outage and not period.counts_outages)
+  spec shower = Stretch {
+    start: interval.start,
+    end: interval.end,
+    micrometers: interval.micrometers,
+  }
+
+  claim @recent.items() == if interval.tips == 0 or is_left_out { kept } else { kept + [shower] }
+
+  // The peak is the most that the period has held.
+  claim (@wettest?.micrometers else 0) == max(old @wettest?.micrometers else 0, @micrometers)
+
+  // Rain that's left out is owned up to, and neither sets a peak nor raises an alarm.
+  claim @micrometers_left_out
+    == old @micrometers_left_out + if is_left_out { interval.micrometers } else { 0 }
+  claim if is_left_out { @wettest == old @wettest and result.is_empty() }
+
+  // The thresholds that were just reached are announced, and no others.
+  claim result.map(crossing => crossing.threshold)
+    == @period.thresholds.filter(depth => old @micrometers < depth <= @micrometers)
+  claim every crossing in result {
+    crossing.length == @period.length
+      and crossing.rain.end == interval.end
+      and crossing.rain.micrometers == @micrometers
+  }
+
   before = @micrometers
   @slide_to(interval.end)
 
@@ -76,7 +133,21 @@ pub fn Window.add(edit self, interval: Interval) -> List<Crossing> {
 }
 
 fn Window.slide_to(edit self, end: Time) {
+  spec all = old @recent.items()
+  spec cutoff = end - old @period.length
+  proved require @micrometers == all.sum(rain => rain.micrometers) and is_in_order(all)
+  claim @micrometers == @recent.items().sum(rain => rain.micrometers)
+  claim 0 <= @micrometers <= old @micrometers
+  claim @recent.size <= all.size and @recent.items() == all[all.size - @recent.size..]
+  claim every rain in @recent { rain.start >= cutoff }
+  claim @recent.items() == all.filter(rain => rain.start >= cutoff)
+
   while @recent.first() is some(oldest) and end - oldest.start > @period.length {
+    invariant @recent.size <= all.size and @recent.items() == all[all.size - @recent.size..]
+    invariant @micrometers == @recent.items().sum(rain => rain.micrometers) <= old @micrometers
+    invariant @recent.items().filter(rain => rain.start >= cutoff)
+      == all.filter(rain => rain.start >= cutoff)
+
     @micrometers -= oldest.micrometers
     @recent.pop_front()
   }
