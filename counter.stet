@@ -89,6 +89,11 @@ pub fn Counter.advance(edit self, sample: Sample) -> (Verdict, Interval?) {
 // if the counter jumped. Given time, any jump looks like rain, so the smaller count is the one to
 // trust.
 fn least_rain(gauge: ValidGauge, last: Sample, suspect: Sample?, sample: Sample) -> Interval? {
+  proved require last.time < sample.time and max(last.counter, sample.counter) < gauge.counter_size
+  proved require if suspect is some(held) {
+    held.time < sample.time and held.counter < gauge.counter_size
+  }
+
   direct = interval_between(gauge, last, sample)
   leap = suspect else return direct
   onward = interval_between(gauge, leap, sample) else return direct

@@ -3,8 +3,12 @@
 // Times are seconds since the start of 1970, UTC, and depths of rain are micrometers. The library
 // reads no clock, so the same calls always give the same answers.
 
-import ./gauge { Sample, Time }
-import ./station { BadStation, Settings, Station, Update }
+// A panic would abort the daemon.
+must not panic
+
+import ./counter { is_faithful }
+import ./gauge { Gauge, Sample, Time, latest_time }
+import ./station { BadStation, Settings, Station, Update, cuts_at_dry_spells, ignores_repeats }
 import ./storm { Storm }
 
 // One report from a gauge. It may hold any numbers, since a garbled one has to be refused without
@@ -25,10 +29,24 @@ pub data UnknownStation { id: u64 }
 // Any number of stations, each with its own settings.
 pub type Network { stations: Map<u64, Station> }
 
+// The tips in a station's open storm.
+spec fn Network.open_tips(self, id: u64) -> Int {
+  if @stations.get(id) is some(station) { station.cutter.open_tips() } else { 0 }
+}
+
+spec fn Network.differs_only_at(self, before: Network, id: u64) -> Bool {
+  every other: u64 {
+    other == id or identical(@stations.get(other), before.stations.get(other))
+  }
+}
+
 export fn Network.new() -> Network { Network { stations: Map() } }
 
 // Begins to follow a station. The settings are copied, and a failure changes nothing.
 export fn Network.add_station(edit self, id: u64, settings: Settings) fails BadStation {
+  claim @differs_only_at(old self, id) and @open_tips(id) == (old self).open_tips(id)
+  claim if fails { identical(self, old self) }
+
   if @stations.has(id) { fail :already_added }
   @stations[id] = Station.new(settings)
 }
@@ -36,6 +54,10 @@ export fn Network.add_station(edit self, id: u64, settings: Settings) fails BadS
 // Stops following a station, and returns its open storm, if it has one, so that no rain is lost.
 // Call it for each station before the daemon exits.
 export fn Network.remove_station(edit self, id: u64) -> Storm? fails UnknownStation {
+  claim @differs_only_at(old self, id) and not @stations.has(id)
+  claim succeeds == (old @stations).has(id)
+  claim if succeeds { (result?.tips else 0) == (old self).open_tips(id) }
+
   station = @stations.swap_remove(id) else fail UnknownStation { id }
   station.cutter.summary(:cut_short)
 }
@@ -48,12 +70,47 @@ export fn Network.open_storm(self, id: u64) -> Storm? fails UnknownStation {
 
 // Takes in a reading that arrived at `now`, by the daemon's clock, and returns what it showed.
 export fn Network.push(edit self, reading: Reading, now: Int) -> Update fails Refusal {
+  spec id = reading.station
+  claim @differs_only_at(old self, id)
+  claim if fails { identical(@stations.get(id), (old @stations).get(id)) }
+  claim succeeds
+    == ((old @stations).get(id) is some(known) and is_in_range(known.counter.gauge, reading, now))
+
+  // Every accepted tip counts in exactly one storm.
+  claim if succeeds {
+    @open_tips(id) + (result.closed?.tips else 0)
+      == (old self).open_tips(id) + (result.interval?.tips else 0)
+  }
+
+  claim if succeeds {
+    (old @stations).get(id) is some(before)
+      and @stations.get(id) is some(after)
+      and ignores_repeats(before, reading.time, after, result)
+      and cuts_at_dry_spells(before, reading.counter, after, result)
+  }
+
+  claim if succeeds and result.interval is some(interval) {
+    (old @stations).get(id) is some(before)
+      and before.counter.last is some(last)
+      and is_faithful(
+        before.counter.gauge,
+        last,
+        Sample { time: reading.time, counter: reading.counter },
+        interval,
+      )
+  }
+
   edit station = @stations.get(reading.station) else fail :unknown_station
   time = Time.of(reading.time) else fail :time_out_of_range
   if time - station.counter.gauge.max_clock_lead > now { fail :time_in_future }
   if not 0 <= reading.counter < station.counter.gauge.counter_size { fail :counter_out_of_range }
 
   station.push(Sample { time, counter: reading.counter })
+}
+
+spec fn is_in_range(limits: Gauge, reading: Reading, now: Int) -> Bool {
+  0 <= reading.time <= min(latest_time, now + limits.max_clock_lead)
+    and 0 <= reading.counter < limits.counter_size
 }
 
 // A station whose reports have stopped, or have never begun.

@@ -56,3 +56,42 @@ pub fn Station.push(edit self, sample: Sample) -> Update {
   crossings = @cutter.add(interval)
   Update { verdict, interval, crossings, closed: @cutter.close_if_dry() }
 }
+
+// A station remembers how far its readings have reached, and one that goes no further does nothing.
+pub spec fn ignores_repeats(before: Station, time: Int, after: Station, update: Update) -> Bool {
+  spec is_empty = update.interval is none and update.crossings.is_empty() and update.closed is none
+
+  (every past: Time {
+    after.counter.has_reached(past) == (past <= time or before.counter.has_reached(past))
+  }) and if before.counter.has_reached(time) { is_empty and identical(after, before) }
+}
+
+// A storm closes as soon as the counter has stood still for a dry spell, and never before.
+pub spec fn cuts_at_dry_spells(
+  before: Station,
+  count: Int,
+  after: Station,
+  update: Update,
+) -> Bool {
+  interval =
+    update.interval else return update.closed is none and identical(after.cutter, before.cutter)
+  spec spell_start = interval.end - before.cutter.dry_spell
+  spec is_dry = interval.change is :unchanged
+  spec dry_seconds = if is_dry {
+    before.cutter.dry_seconds + interval.end - interval.start
+  } else {
+    0
+  }
+
+  after.cutter.dry_seconds == dry_seconds
+    and after.cutter.dry_spell == before.cutter.dry_spell
+    and (if is_dry { before.counter.last?.counter == count })
+    and (if dry_seconds >= before.cutter.dry_spell { after.cutter.open_tips() == 0 })
+    // Whatever `dry_seconds` says, no rain and no doubtful gap lies in the spell that closes a
+    // storm.
+    and if update.closed is some(storm) {
+      is_dry and storm.end <= spell_start and every gap in storm.gaps {
+        (gap.tips == 0 and not gap.may_miss_rain()) or gap.end <= spell_start
+      }
+    }
+}

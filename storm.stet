@@ -91,9 +91,9 @@ pub spec fn Cutter.is_at(self, time: Int) -> Bool {
     and 0 <= @dry_seconds <= time
     and (every period in @periods { period.is_valid() })
     and if @open is some(storm) {
-      storm.is_at(time)
-        and storm.last_rain.end <= dry_since
-        and every gap in storm.gaps { gap.change is :unchanged or gap.end <= dry_since }
+      storm.is_at(time) and storm.last_rain.end <= dry_since and every gap in storm.gaps {
+        (gap.change is :unchanged and gap.tips == 0) or gap.end <= dry_since
+      }
     }
 }
 
