@@ -11,3 +11,7 @@ compile() {
 
 compile test_api
 dist/test_api
+
+compile ingest
+dist/ingest < hosts/c/monsoon.txt > dist/monsoon.out
+diff hosts/c/monsoon.expected dist/monsoon.out

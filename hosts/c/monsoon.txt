@@ -1,0 +1,21 @@
+# STATION TIME COUNTER, from midnight UTC on 15 July 2024.
+# Station 1: a dry night without reports, then a cloudburst that rolls the counter over.
+1 1721001600 65480
+1 1721026800 65480
+1 1721027700 65488
+1 1721028600 65528
+1 1721029500 22
+# A report that's sent twice, and one that's garbled.
+1 1721029500 22
+1 1721030400 31000
+1 1721031300 32
+# Three hours of rain with the modem down, and then a dry spell.
+1 1721042100 172
+1 1721043000 174
+1 1721064600 174
+# Station 2 restarts in a shower, and later its clock goes wild.
+2 1721037600 4100
+2 1721038500 4106
+2 1721039400 2
+2 1721040300 5
+2 99999999999 5
