@@ -1,5 +1,6 @@
 import ./gauge { Gauge }
 import ./helpers { usual_gauge, usual_settings }
+import ./window { Period }
 
 fn two_stations() -> Network {
   var network = Network.new()
@@ -61,4 +62,26 @@ test "a station is silent before its first report, and once the next is overdue"
   expect network.silent_stations(each(Int.min_value(), 1600)) == [unheard]
   expect network.silent_stations(each(1601, Int.max_value()))
     == [Silence { station: 1, since: 1000 }, unheard]
+}
+
+test "the heaviest rain over the longest time still adds up" {
+  gauge = Gauge {
+    counter_size: Int.max_value(),
+    rollover_margin: Int.max_value(),
+    max_tips_per_minute: 6000,
+    micrometers_per_tip: 100_000,
+    max_silence: Int.max_value(),
+    max_clock_lead: Int.max_value(),
+  }
+
+  periods: List<Period> = [Period { length: Int.max_value() }]
+  tips = 100 * latest_time + 1
+
+  var network = Network.new()
+  network.add_station(1, Settings { gauge, dry_spell: Int.max_value(), periods })
+  _ = network.report(1, 0, Int.max_value() - 1)
+  _ = network.report(1, latest_time, tips - 1)
+  expect network.remove_station(1) is some(storm)
+    and storm.micrometers == tips * 100_000
+    and storm.peaks[0].wettest?.micrometers == storm.micrometers
 }

@@ -15,3 +15,6 @@ dist/test_api
 compile ingest
 dist/ingest < hosts/c/monsoon.txt > dist/monsoon.out
 diff hosts/c/monsoon.expected dist/monsoon.out
+
+compile test_load
+dist/test_load 1000 120
