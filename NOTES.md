@@ -19,3 +19,25 @@
 5. A rollover loses no rain, and a restart isn't taken for a downpour.
 6. A threshold crossing is announced by the very report that shows it.
 7. No report, however garbled, brings down the daemon or disturbs another station.
+
+## Other rules
+- Rain is only counted from a station's first reading on.
+- A reading that's older than the newest is ignored. Its tips are already in the newer count, but
+  a backlog that arrives newest first doesn't fill in the outage.
+- Of two counts for one time, the first stands. The next reading makes up any difference.
+- A reading that's dated too far ahead of the daemon's clock is refused.
+- A fall is a rollover if the counter was within `rollover_margin` of its top and the rate allows it.
+  Otherwise only the tips since 0 are counted, and the stretch is a gap that may miss rain.
+- A count that no believable rain explains is held. If the next reading follows on from it with less
+  rain than from the last good one, the counter jumped, and the leap is a gap and not rain.
+- A count that believable rain does explain is believed. So a wrong count can pass after a long
+  outage, and a whole lap of the counter, or a restart that ends at or above the old count, isn't seen.
+- A counter that reads 0 on both sides of an outage doesn't show that it was dry.
+- Any gap that may miss rain starts the dry spell again.
+- Tips since a restart count toward short periods, as long as no report was missed.
+- Only a reading closes a storm, and never the clock, so a dead station's storm stays open until the
+  station reports or is removed.
+- An outage's rain all goes to one storm: the open one, or a new one that starts with the outage.
+- One tip is enough to make a storm.
+- Each gap is reported when it ends, in a storm or not. A storm's summary also lists those from its
+  start to its close, dry ones included.
