@@ -55,15 +55,7 @@ pub fn Counter.advance(edit self, sample: Sample) -> (Verdict, Interval?) {
     old @last is some(last) and @last == sample and is_faithful(@gauge, last, sample, interval)
   }
 
-  // Believable rain is counted in full, across a rollover too, unless a held reading is in the way.
-  claim if old @last is some(last) and old @suspect is none and last.time < sample.time {
-    spec tips = tips_forward(@gauge, last, sample)
-    spec is_in_reach =
-      last.counter <= sample.counter or @gauge.counter_size - last.counter <= @gauge.rollover_margin
-    if is_in_reach and is_believable(@gauge, tips, sample.time - last.time) {
-      result.1 is some(interval) and interval.tips == tips
-    }
-  }
+  claim counts_in_full(old self, sample, result.1)
 
   last = @last else {
     @last = sample
@@ -116,8 +108,10 @@ spec fn is_believable(gauge: ValidGauge, tips: Int, seconds: Int) -> Bool {
 // Whether an interval says no more than its two samples show.
 pub spec fn is_faithful(gauge: ValidGauge, from: Sample, to: Sample, interval: Interval) -> Bool {
   spec seconds = to.time - from.time
-  spec has_passed_zero = to.counter < from.counter and interval.change is not :jumped
   spec is_near_top = gauge.counter_size - from.counter <= gauge.rollover_margin
+
+  // A counter that's at 0 after an outage shows nothing.
+  spec is_shown_dry = to.counter == from.counter and (to.counter > 0 or not interval.is_outage)
 
   interval.is_sound()
     and interval.start == from.time
@@ -128,9 +122,22 @@ pub spec fn is_faithful(gauge: ValidGauge, from: Sample, to: Sample, interval: I
     // A count that isn't marked as doubtful is exactly how far the counter moved.
     and (interval.may_miss_rain() or interval.tips == tips_forward(gauge, from, to))
     // A fall from far below the top is never taken for a rollover.
-    and (not has_passed_zero
+    and (from.counter <= to.counter
       or is_near_top
-      or (interval.may_miss_rain() and interval.tips == to.counter))
-    // A counter that's at 0 after an outage shows nothing.
-    and (interval.change is not :unchanged or not interval.is_outage or to.counter > 0)
+      or (interval.may_miss_rain() and interval.tips <= to.counter))
+    and (interval.change is :unchanged) == is_shown_dry
+}
+
+// Believable rain is counted in full, across a rollover too, unless a held reading is in the way.
+pub spec fn counts_in_full(before: Counter, sample: Sample, counted: Interval?) -> Bool {
+  last = before.last else return true
+  spec gauge = before.gauge
+  spec tips = tips_forward(gauge, last, sample)
+  spec is_near_top = gauge.counter_size - last.counter <= gauge.rollover_margin
+  spec is_next = before.suspect is none and last.time < sample.time
+  spec is_in_reach = last.counter <= sample.counter or is_near_top
+
+  if is_next and is_in_reach and is_believable(gauge, tips, sample.time - last.time) {
+    counted?.tips == tips
+  }
 }

@@ -6,7 +6,7 @@
 // A panic would abort the daemon.
 must not panic
 
-import ./counter { is_faithful }
+import ./counter { counts_in_full, is_faithful }
 import ./gauge { Gauge, Sample, Time, latest_time }
 import ./station { BadStation, Settings, Station, Update, cuts_at_dry_spells, ignores_repeats }
 import ./storm { Storm }
@@ -89,15 +89,13 @@ export fn Network.push(edit self, reading: Reading, now: Int) -> Update fails Re
       and cuts_at_dry_spells(before, reading.counter, after, result)
   }
 
-  claim if succeeds and result.interval is some(interval) {
-    (old @stations).get(id) is some(before)
-      and before.counter.last is some(last)
-      and is_faithful(
-        before.counter.gauge,
-        last,
-        Sample { time: reading.time, counter: reading.counter },
-        interval,
-      )
+  claim if succeeds and (old @stations).get(id) is some(before) {
+    spec sample = Sample { time: reading.time, counter: reading.counter }
+    counts_in_full(before.counter, sample, result.interval)
+      and if result.interval is some(interval) {
+        before.counter.last is some(last)
+          and is_faithful(before.counter.gauge, last, sample, interval)
+      }
   }
 
   edit station = @stations.get(reading.station) else fail :unknown_station
