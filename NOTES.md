@@ -8,15 +8,21 @@
   day each have their own 24-hour peak, and don't cross a threshold together.
 - **Is a threshold announced once for each storm?** Here it's announced each time that the period's
   total rises to it from below, since a monsoon storm can last for days and have several bursts.
-- **What if the counter could have either rolled over or restarted?** Only the tips that fell in
-  both cases are counted, and the stretch is marked.
+- **What if the counter could have either rolled over or restarted?** The counter can't settle that,
+  so `rollover_margin` does. From within that many tips of the top it's a rollover, with no mark, so a
+  restart there can raise a false alarm (rule 5). From further down, only the tips that fell in both
+  cases are counted, and the stretch is marked. Should a rollover that ends a dry spell be marked too?
 
 ## Rules that must always hold
 1. Every accepted tip counts in exactly one storm.
 2. A repeated report adds nothing.
 3. An outage is never treated as dry weather unless the counter shows it was.
 4. Rain that accumulated during an outage never sets a short-period peak.
-5. A rollover loses no rain, and a restart isn't taken for a downpour.
+5. A rollover from within `rollover_margin` of the counter's top loses no rain, and a restart from
+   further down isn't taken for a downpour. The rule stops at that margin, on both sides:
+   - A restart from within it is taken for a sure rollover, if the rate allows one. That invents up
+     to `rollover_margin` tips, which can start a storm and raise alarms, and nothing marks them.
+   - A rollover from further down loses the tips up to the top, and is marked as a gap.
 6. A threshold crossing is announced by the very report that shows it.
 7. No report, however garbled, brings down the daemon or disturbs another station.
 

@@ -125,6 +125,8 @@ pub spec fn is_faithful(gauge: ValidGauge, from: Sample, to: Sample, interval: I
     and (from.counter <= to.counter
       or is_near_top
       or (interval.may_miss_rain() and interval.tips <= to.counter))
+    // Even if the counter restarted unseen, no more than the margin is invented.
+    and interval.tips <= to.counter + gauge.rollover_margin
     and (interval.change is :unchanged) == is_shown_dry
 }
 

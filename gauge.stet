@@ -15,6 +15,7 @@ pub data Gauge {
   // How many values the counter has, such as 65536 if it goes from 65535 to 0. At least 2.
   counter_size: Int,
   // A fall in the counter is only a sure rollover if it was within this many tips of wrapping.
+  // A restart from there looks the same, and so can add this many tips that never fell, unmarked.
   // Use the most that it could tip between two routine reports. From 1 to `counter_size`.
   rollover_margin: Int,
   // A counter that moves faster than this isn't believed. From 1 to 6000.

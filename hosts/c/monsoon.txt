@@ -19,3 +19,11 @@
 2 1721039400 2
 2 1721040300 5
 2 99999999999 5
+# Station 3 restarts twice in dry weather. One tip outside the rollover margin, that's a gap.
+3 1721001600 65385
+3 1721002500 0
+# Its logger is then replaced by one that reads 65400.
+3 1721003400 65400
+3 1721004300 65400
+# Inside the margin, a restart can't be told from a rollover, and gives 68 mm. README.md warns of it.
+3 1721005200 0
