@@ -25,7 +25,7 @@ pub type Counter {
 }
   claim if @last is some(last) { last.counter < @gauge.counter_size }
   claim if @suspect is some(suspect) {
-    suspect.counter < @gauge.counter_size and @last is some(last) and last.time < suspect.time
+    0 < suspect.counter < @gauge.counter_size and @last is some(last) and last.time < suspect.time
   }
 
 pub fn Counter.new(gauge: ValidGauge) -> Counter { Counter { gauge } }
@@ -56,6 +56,8 @@ pub fn Counter.advance(edit self, sample: Sample) -> (Verdict, Interval?) {
   }
 
   claim counts_in_full(old self, sample, result.1)
+  claim settles_doubt(old self, sample, result.1)
+  claim keeps_its_place(old self, sample, self, result.0)
 
   last = @last else {
     @last = sample
@@ -141,5 +143,71 @@ pub spec fn counts_in_full(before: Counter, sample: Sample, counted: Interval?) 
 
   if is_next and is_in_reach and is_believable(gauge, tips, sample.time - last.time) {
     counted?.tips == tips
+  }
+}
+
+// Whether believable rain would take the counter from one sample to the other, with no restart.
+spec fn runs_on(gauge: ValidGauge, from: Sample, to: Sample) -> Bool {
+  (from.counter <= to.counter or gauge.counter_size - from.counter <= gauge.rollover_margin)
+    and is_believable(gauge, tips_forward(gauge, from, to), to.time - from.time)
+}
+
+// The tips that two samples show by themselves, or none if no believable rain explains them.
+spec fn tips_shown(gauge: ValidGauge, from: Sample, to: Sample) -> Int? {
+  if runs_on(gauge, from, to) { return tips_forward(gauge, from, to) }
+  if to.counter < from.counter and is_believable(gauge, to.counter, to.time - from.time) {
+    return to.counter
+  }
+
+  none
+}
+
+// What a new reading counts, after a restart or a held reading too.
+pub spec fn settles_doubt(before: Counter, sample: Sample, counted: Interval?) -> Bool {
+  last = before.last else return counted is none
+  if before.has_reached(sample.time) { return counted is none }
+
+  spec gauge = before.gauge
+  spec direct = tips_shown(gauge, last, sample)
+
+  // A leap is never rain, even if it could pass for a restart or a long outage's downpour.
+  if before.suspect is some(held) and runs_on(gauge, held, sample) {
+    spec since_leap = tips_forward(gauge, held, sample)
+    if direct is none or (direct is some(tips) and since_leap < tips) {
+      return counted is some(jump) and jump.change is :jumped and jump.tips == since_leap
+    }
+  }
+
+  // Otherwise a held reading was garbled, and costs neither rain nor a mark.
+  interval = counted else return direct is none
+  direct == interval.tips and match interval.change {
+    :unchanged => sample.counter == last.counter
+    :unchanged_or_restarted => sample.counter == 0 and last.counter == 0
+    :advanced => sample.counter > last.counter
+    :rolled_over => sample.counter < last.counter and runs_on(gauge, last, sample)
+    :restarted | :rolled_over_or_restarted => not runs_on(gauge, last, sample)
+    :jumped => false
+  }
+}
+
+// The verdict says what became of the reading, and only a good one is counted from next time.
+pub spec fn keeps_its_place(
+  before: Counter,
+  sample: Sample,
+  after: Counter,
+  verdict: Verdict,
+) -> Bool {
+  spec newest = before.suspect else before.last
+  spec is_new = not before.has_reached(sample.time)
+  spec is_good = after.last == sample and after.suspect is none
+
+  after.gauge == before.gauge and match verdict {
+    :first => before.last is none and is_good
+    :counted => before.last is not none and is_new and is_good
+    :held =>
+      before.last is not none and is_new and after.last == before.last and after.suspect == sample
+    :repeated => newest == sample
+    :conflicting => newest is some(known) and known.time == sample.time and known != sample
+    :late => newest is some(known) and sample.time < known.time
   }
 }

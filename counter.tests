@@ -60,3 +60,21 @@ test "a second garbled count takes the place of the first" {
   expect follow([(0, 10), (60, 5000), (120, 9000), (180, 11)])
     == [(:first, 0), (:held, 0), (:held, 0), (:counted, 1)]
 }
+
+test "a jump to a low count isn't taken for a restart and a downpour" {
+  expect follow([(0, 4000), (60, 100), (each(600, 86_400), 102)])
+    == [(:first, 0), (:held, 0), (:counted, 2)]
+}
+
+test "a restart that follows a garbled count keeps its tips" {
+  expect follow([(0, 4000), (60, 30_000), (120, 3)]) == [(:first, 0), (:held, 0), (:counted, 3)]
+}
+
+test "a counter can roll over just after a jump" {
+  expect follow([(0, 65_400), (60, 65_535), (600, 2)]) == [(:first, 0), (:held, 0), (:counted, 3)]
+}
+
+test "a held count is forgotten once a reading has been counted" {
+  expect follow([(0, 10), (60, 100), (120, 11), (600, 101)])
+    == [(:first, 0), (:held, 0), (:counted, 1), (:counted, 90)]
+}

@@ -82,6 +82,9 @@ pub data Interval {
 
 // Returns whether more rain may have fallen than the interval counts.
 export fn Interval.may_miss_rain(self) -> Bool {
+  // Other claims call this and `is_gap`, and would share a mistake in either.
+  claim result == (@change is not :unchanged | :advanced | :rolled_over)
+
   match @change {
     :unchanged | :advanced | :rolled_over => false
     :restarted | :rolled_over_or_restarted | :unchanged_or_restarted | :jumped => true
@@ -89,7 +92,11 @@ export fn Interval.may_miss_rain(self) -> Bool {
 }
 
 // Returns whether the record has a hole here, because either reports or tips went missing.
-export fn Interval.is_gap(self) -> Bool { @is_outage or @may_miss_rain() }
+export fn Interval.is_gap(self) -> Bool {
+  claim result != (not @is_outage and @change is :unchanged | :advanced | :rolled_over)
+
+  @is_outage or @may_miss_rain()
+}
 
 // No interval holds more rain than this for each of its seconds.
 pub const most_micrometers_per_second = (fastest_tips_per_minute / 60 + 1) * deepest_tip
