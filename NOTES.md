@@ -36,6 +36,7 @@
   Otherwise only the tips since 0 are counted, and the stretch is a gap that may miss rain.
 - A count that no believable rain explains is held. If the next reading follows on from it with less
   rain than from the last good one, the counter jumped, and the leap is a gap and not rain.
+- A held or refused reading doesn't end an outage, so a gauge that sends only garbage is listed as silent.
 - A count that believable rain does explain is believed. So a wrong count can pass after a long
   outage, and a whole lap of the counter, or a restart that ends at or above the old count, isn't seen.
 - A counter that reads 0 on both sides of an outage doesn't show that it was dry.

@@ -125,9 +125,27 @@ pub data Silence {
 // Returns the stations that are in an outage at `now`, in no particular order. A gap is only
 // reported once it's over, so call this on a timer to hear of those that are under way.
 export fn Network.silent_stations(self, now: Int) -> List<Silence> {
+  claim every id, station in @stations {
+    if is_silent(station, now) {
+      result.has(Silence { station: id, since: station.counter.last?.time })
+    }
+  }
+
+  claim every silence in result {
+    @stations.get(silence.station) is some(station)
+      and is_silent(station, now)
+      and silence.since == station.counter.last?.time
+  }
+
   @stations.filter_map((id, station) => {
     last = station.counter.last else return Silence { station: id, since: none }
     if now <= last.time or now - last.time <= station.counter.gauge.max_silence { return none }
     Silence { station: id, since: last.time }
   })
+}
+
+// A held reading doesn't end a silence, or a gauge that sends only garbage would never be listed.
+spec fn is_silent(station: Station, now: Int) -> Bool {
+  last = station.counter.last else return true
+  now > last.time + station.counter.gauge.max_silence
 }

@@ -64,6 +64,19 @@ test "a station is silent before its first report, and once the next is overdue"
     == [Silence { station: 1, since: 1000 }, unheard]
 }
 
+test "a station that sends only garbage is silent until its next good reading" {
+  var network = Network.new()
+  network.add_station(1, usual_settings)
+  _ = network.report(1, 1000, 5)
+  expect network.report(1, 1300, 30_000).verdict == :held
+  expect network.report(1, 1600, 9000).verdict == :held
+  expect network.report(1, 1601, -1) fails :counter_out_of_range
+  expect network.silent_stations(1601) == [Silence { station: 1, since: 1000 }]
+
+  _ = network.report(1, 1900, 6)
+  expect network.silent_stations(1900).is_empty()
+}
+
 test "the heaviest rain over the longest time still adds up" {
   gauge = Gauge {
     counter_size: Int.max_value(),
