@@ -4,7 +4,12 @@
 // readings lie inside it. Nothing is spread or estimated, and so every depth is one that really
 // fell.
 
+part proofs/window
+
 import ./gauge { Interval, Time, most_micrometers_per_second }
+import ./history {
+  depth_at, depth_left_out, ends_by, is_peak_of, is_rain_of, is_wettest, rain_inside,
+}
 
 // One length of sliding period.
 pub data Period {
@@ -36,7 +41,9 @@ pub data Peak {
 pub data Crossing { length: Int, threshold: Int, rain: Stretch }
 
 pub type Window {
-  period: Period,
+  pub readonly period: Period,
+  // Every interval that it has taken in. Only proofs keep this.
+  pub readonly history: ProofOnly<List<Interval>> = proof_only([]),
   // The rain that's inside the period now, oldest first.
   recent: Deque<Stretch> = Deque(),
   // The sum of `recent`.
@@ -56,12 +63,24 @@ pub spec fn Window.is_at(self, time: Int) -> Bool {
     and 0 <= @micrometers_left_out <= most_micrometers_per_second * time - @micrometers
     and is_in_order(recent)
     and every rain in recent { time - @period.length <= rain.start < time }
+    and ends_by(@history, time)
+    and recent == stretches(rain_inside(@period, @history, time))
+    and is_wettest(@wettest, @period, @history)
+    and @micrometers_left_out == depth_left_out(@period, @history)
+}
+
+spec fn stretches(intervals: [Interval]) -> [Stretch] {
+  intervals.map(interval => Stretch {
+    start: interval.start,
+    end: interval.end,
+    micrometers: interval.micrometers,
+  })
 }
 
 // Whether each stretch has rain, and the oldest comes first.
-spec fn is_in_order(stretches: [Stretch]) -> Bool {
-  every i, rain in stretches {
-    rain.micrometers > 0 and every j in 0..i { stretches[j].start <= rain.start }
+spec fn is_in_order(recent: [Stretch]) -> Bool {
+  every i, rain in recent {
+    rain.micrometers > 0 and every j in 0..i { recent[j].start <= rain.start }
   }
 }
 
@@ -76,6 +95,7 @@ pub fn Window.new(period: Period) -> Window {
 pub fn Window.add(edit self, interval: Interval) -> List<Crossing> {
   proved require interval.is_sound() and @is_at(interval.start)
   claim @is_at(interval.end) and @period == old @period
+  claim @history == old @history + [interval]
 
   // The period holds just the rain that's wholly inside it, and a short one no outage's.
   spec period = old @period
@@ -107,8 +127,19 @@ pub fn Window.add(edit self, interval: Interval) -> List<Crossing> {
       and crossing.rain.micrometers == @micrometers
   }
 
+  spec past = old @history
+  proof only_drains(period, past, interval.start, interval.end)
+  proof joins_periods(period, past, interval, interval.end)
+  proof stretches_add_up(rain_inside(period, past, interval.start))
+  proof stretches_add_up(rain_inside(period, past + [interval], interval.end))
+
   before = @micrometers
   @slide_to(interval.end)
+  @history = proof_only(@history + [interval])
+
+  prove if interval.tips == 0 or is_left_out { is_wettest(@wettest, period, @history) } by {
+    wettest_follows(period, past, interval, @wettest, @wettest)
+  }
 
   if interval.tips == 0 { return [] }
   if not @period.can_count(interval) {
@@ -126,6 +157,7 @@ pub fn Window.add(edit self, interval: Interval) -> List<Crossing> {
 
   rain = Stretch { start: @recent[0].start, end: interval.end, micrometers: @micrometers }
   if rain.micrometers > (@wettest?.micrometers else 0) { @wettest = rain }
+  proof wettest_follows(period, past, interval, old @wettest, @wettest)
 
   @period.thresholds
     .filter(threshold => before < threshold <= rain.micrometers)
@@ -158,5 +190,9 @@ fn Period.can_count(self, interval: Interval) -> Bool {
 }
 
 pub fn Window.peak(self) -> Peak {
+  claim every time: Time {
+    if @is_at(time) { is_peak_of(result, @period, @history) }
+  }
+
   Peak { length: @period.length, wettest: @wettest, micrometers_left_out: @micrometers_left_out }
 }

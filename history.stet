@@ -1,0 +1,63 @@
+// Says what a storm's answers should be, given its history: its intervals, oldest first.
+//
+// Only claims use this module. It's slow and plain, and shares no function with the code that it
+// judges.
+
+import ./gauge { Interval, Time }
+import ./window { Crossing, Peak, Period, Stretch }
+
+// The rain that a period holds when it ends at `end`. A short one holds none from an outage.
+pub spec fn rain_inside(period: Period, history: [Interval], end: Int) -> [Interval] {
+  history.filter(interval => {
+    interval.tips > 0
+      and end - period.length <= interval.start
+      and interval.end <= end
+      and (period.counts_outages or not interval.is_outage)
+  })
+}
+
+pub spec fn depth_at(period: Period, history: [Interval], end: Int) -> Int {
+  rain_inside(period, history, end).sum(interval => interval.micrometers)
+}
+
+// Whether a stretch gives the times and the depth of what the period holds at the stretch's end.
+pub spec fn is_rain_of(rain: Stretch, period: Period, history: [Interval]) -> Bool {
+  spec inside = rain_inside(period, history, rain.end)
+
+  inside.size > 0
+    and rain.start == inside[0].start
+    and rain.end == inside[inside.size - 1].end
+    and rain.micrometers == depth_at(period, history, rain.end)
+}
+
+// Wherever the period is put, it holds no more than its wettest stretch, and less if it's earlier.
+pub spec fn is_wettest(wettest: Stretch?, period: Period, history: [Interval]) -> Bool {
+  rain = wettest else return every end: Time { depth_at(period, history, end) == 0 }
+
+  is_rain_of(rain, period, history) and every end: Time {
+    spec depth = depth_at(period, history, end)
+    if end < rain.end { depth < rain.micrometers } else { depth <= rain.micrometers }
+  }
+}
+
+// The rain that the period can't hold, wherever it's put.
+pub spec fn depth_left_out(period: Period, history: [Interval]) -> Int {
+  history.sum(interval => {
+    spec is_too_long = interval.end - interval.start > period.length
+    if is_too_long or (interval.is_outage and not period.counts_outages) {
+      interval.micrometers
+    } else {
+      0
+    }
+  })
+}
+
+pub spec fn is_peak_of(peak: Peak, period: Period, history: [Interval]) -> Bool {
+  peak.length == period.length
+    and is_wettest(peak.wettest, period, history)
+    and peak.micrometers_left_out == depth_left_out(period, history)
+}
+
+pub spec fn ends_by(history: [Interval], time: Int) -> Bool {
+  every interval in history { interval.is_sound() and interval.end <= time }
+}
