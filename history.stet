@@ -58,6 +58,43 @@ pub spec fn is_peak_of(peak: Peak, period: Period, history: [Interval]) -> Bool 
     and peak.micrometers_left_out == depth_left_out(period, history)
 }
 
+// A Crossing with unbounded numbers, so that a claim can build one.
+pub spec data Alarm { length: Int, threshold: Int, start: Int?, end: Int, micrometers: Int }
+
+pub spec fn as_alarms(crossings: [Crossing]) -> [Alarm] {
+  crossings.map(crossing => Alarm {
+    length: crossing.length,
+    threshold: crossing.threshold,
+    start: crossing.rain.start,
+    end: crossing.rain.end,
+    micrometers: crossing.rain.micrometers,
+  })
+}
+
+// The thresholds that the next interval takes a period up to, from below.
+pub spec fn alarms_due(period: Period, history: [Interval], next: Interval) -> [Alarm] {
+  spec before = depth_at(period, history, next.start)
+  spec after = depth_at(period, history + [next], next.end)
+
+  period.thresholds.filter(threshold => before < threshold <= after).map(threshold => Alarm {
+    length: period.length,
+    threshold,
+    start: rain_inside(period, history + [next], next.end).first()?.start,
+    end: next.end,
+    micrometers: after,
+  })
+}
+
+// Whether the crossings are just those that are due, for every period, in order.
+pub spec fn announces(
+  crossings: [Crossing],
+  periods: [Period],
+  history: [Interval],
+  next: Interval,
+) -> Bool {
+  as_alarms(crossings) == periods.flat_map(period => alarms_due(period, history, next))
+}
+
 pub spec fn ends_by(history: [Interval], time: Int) -> Bool {
   every interval in history { interval.is_sound() and interval.end <= time }
 }

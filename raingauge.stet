@@ -8,7 +8,9 @@ must not panic
 
 import ./counter { counts_in_full, is_faithful, keeps_its_place, settles_doubt }
 import ./gauge { Gauge, Sample, Time, latest_time }
-import ./station { BadStation, Settings, Station, Update, cuts_at_dry_spells, ignores_repeats }
+import ./station {
+  BadStation, Settings, Station, Update, cuts_at_dry_spells, ignores_repeats, raises_alarms,
+}
 import ./storm { Storm }
 
 // One report from a gauge. It may hold any numbers, since a garbled one has to be refused without
@@ -87,6 +89,7 @@ export fn Network.push(edit self, reading: Reading, now: Int) -> Update fails Re
       and @stations.get(id) is some(after)
       and ignores_repeats(before, reading.time, after, result)
       and cuts_at_dry_spells(before, reading.counter, after, result)
+      and raises_alarms(before, after, result)
   }
 
   claim if succeeds and (old @stations).get(id) is some(before) {

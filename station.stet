@@ -2,6 +2,7 @@
 
 import ./counter { Counter, Verdict }
 import ./gauge { BadGauge, Gauge, Interval, Sample, Time }
+import ./history { announces }
 import ./storm { Cutter, Storm }
 import ./window { Crossing, Period }
 
@@ -94,4 +95,16 @@ pub spec fn cuts_at_dry_spells(
         (gap.tips == 0 and not gap.may_miss_rain()) or gap.end <= spell_start
       }
     }
+}
+
+// The storm's history is made of the very intervals that the caller is given, and each update has
+// the crossings that its interval makes due.
+pub spec fn raises_alarms(before: Station, after: Station, update: Update) -> Bool {
+  interval = update.interval else return update.crossings.is_empty()
+  spec cutter = before.cutter
+
+  announces(update.crossings, cutter.periods, cutter.history(), interval)
+    and after.cutter.periods == cutter.periods
+    and after.cutter.history()
+      == if update.closed is none { cutter.history_with(interval) } else { [] }
 }

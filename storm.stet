@@ -1,6 +1,7 @@
 // Divides one station's rain into storms at its long dry spells.
 
 import ./gauge { Interval, Time, most_micrometers_per_second }
+import ./history { alarms_due, announces, as_alarms }
 import ./window { Crossing, Peak, Period, Window }
 
 pub type Ending =
@@ -38,12 +39,16 @@ type OpenStorm {
   tips: Int = 0,
   micrometers: Int = 0,
   gaps: List<Interval> = [],
+  // Every interval since the start. Only proofs keep this.
+  history: ProofOnly<List<Interval>> = proof_only([]),
 }
+
+spec fn OpenStorm.periods(self) -> [Period] { @windows.map(window => window.period) }
 
 // What holds of a storm that has taken in the intervals up to `time`.
 spec fn OpenStorm.is_at(self, time: Int) -> Bool {
   0 <= @tips <= @micrometers <= most_micrometers_per_second * time
-    and every window in @windows { window.is_at(time) }
+    and every window in @windows { window.is_at(time) and window.history == @history }
 }
 
 fn OpenStorm.add(edit self, interval: Interval, dry_spell: Int) -> List<Crossing> {
@@ -53,6 +58,12 @@ fn OpenStorm.add(edit self, interval: Interval, dry_spell: Int) -> List<Crossing
     and @micrometers == old @micrometers + interval.micrometers
   claim @last_rain == if interval.tips > 0 { interval } else { old @last_rain }
   claim @gaps == if interval.is_gap() { old @gaps + [interval] } else { old @gaps }
+  claim @history == old @history + [interval] and @periods() == (old self).periods()
+  claim announces(result, @periods(), old @history, interval)
+
+  spec periods = @periods()
+  spec past = old @history
+  @history = proof_only(@history + [interval])
 
   if interval.is_gap() { @gaps.push(interval) }
   if interval.tips > 0 {
@@ -66,7 +77,11 @@ fn OpenStorm.add(edit self, interval: Interval, dry_spell: Int) -> List<Crossing
   for at, edit window in @windows {
     invariant every i, each_window in @windows {
       each_window.is_at(if i < at { interval.end } else { interval.start })
+        and each_window.history == (if i < at { past + [interval] } else { past })
+        and each_window.period == periods[i]
     }
+
+    invariant announces(crossings, periods[..at], past, interval)
 
     crossings.append(window.add(interval))
   }
@@ -76,7 +91,7 @@ fn OpenStorm.add(edit self, interval: Interval, dry_spell: Int) -> List<Crossing
 
 pub type Cutter {
   pub readonly dry_spell: Int,
-  periods: List<Period>,
+  pub readonly periods: List<Period>,
   // How long the counter has stood still, up to the last interval's end. An interval that may have
   // hidden rain starts the count again, just as rain does.
   pub readonly dry_seconds: Int = 0,
@@ -91,13 +106,27 @@ pub spec fn Cutter.is_at(self, time: Int) -> Bool {
     and 0 <= @dry_seconds <= time
     and (every period in @periods { period.is_valid() })
     and if @open is some(storm) {
-      storm.is_at(time) and storm.last_rain.end <= dry_since and every gap in storm.gaps {
-        (gap.change is :unchanged and gap.tips == 0) or gap.end <= dry_since
-      }
+      storm.is_at(time)
+        and storm.periods() == @periods
+        and storm.history.size > 0
+        and storm.last_rain.end <= dry_since
+        and every gap in storm.gaps {
+          (gap.change is :unchanged and gap.tips == 0) or gap.end <= dry_since
+        }
     }
 }
 
 pub spec fn Cutter.open_tips(self) -> Int { @open?.tips else 0 }
+
+// The open storm's intervals, or none at all between storms.
+pub spec fn Cutter.history(self) -> [Interval] {
+  if @open is some(storm) { storm.history } else { [] }
+}
+
+// A storm begins with the first interval that has a tip, and takes in every one until it closes.
+pub spec fn Cutter.history_with(self, next: Interval) -> [Interval] {
+  if @history().is_empty() and next.tips == 0 { [] } else { @history() + [next] }
+}
 
 pub fn Cutter.new(dry_spell: Int, periods: [Period]) -> Cutter { Cutter { dry_spell, periods } }
 
@@ -105,6 +134,8 @@ pub fn Cutter.new(dry_spell: Int, periods: [Period]) -> Cutter { Cutter { dry_sp
 pub fn Cutter.add(edit self, interval: Interval) -> List<Crossing> {
   proved require interval.is_sound() and @is_at(interval.start)
   claim @is_at(interval.end) and @dry_spell == old @dry_spell
+  claim @periods == old @periods and @history() == (old self).history_with(interval)
+  claim announces(result, @periods, (old self).history(), interval)
   claim @open_tips() == (old self).open_tips() + interval.tips
   claim @dry_seconds
     == if interval.change is :unchanged {

@@ -8,7 +8,8 @@ part proofs/window
 
 import ./gauge { Interval, Time, most_micrometers_per_second }
 import ./history {
-  depth_at, depth_left_out, ends_by, is_peak_of, is_rain_of, is_wettest, rain_inside,
+  alarms_due, as_alarms, depth_at, depth_left_out, ends_by, is_peak_of, is_rain_of, is_wettest,
+  rain_inside,
 }
 
 // One length of sliding period.
@@ -121,6 +122,7 @@ pub fn Window.add(edit self, interval: Interval) -> List<Crossing> {
   // The thresholds that were just reached are announced, and no others.
   claim result.map(crossing => crossing.threshold)
     == @period.thresholds.filter(depth => old @micrometers < depth <= @micrometers)
+  claim as_alarms(result) == alarms_due(period, old @history, interval)
   claim every crossing in result {
     crossing.length == @period.length
       and crossing.rain.end == interval.end
