@@ -1,9 +1,10 @@
 // Says what a storm's answers should be, given its history: its intervals, oldest first.
 //
-// Only claims use this module. It's slow and plain, and shares no function with the code that it
-// judges.
+// Only claims use this module. It's slow and plain, and has to stay apart from the code that it
+// judges, or one slip would change both.
 
 import ./gauge { Interval, Time }
+import ./storm { Storm }
 import ./window { Crossing, Peak, Period, Stretch }
 
 // The rain that a period holds when it ends at `end`. A short one holds none from an outage.
@@ -56,6 +57,19 @@ pub spec fn is_peak_of(peak: Peak, period: Period, history: [Interval]) -> Bool 
   peak.length == period.length
     and is_wettest(peak.wettest, period, history)
     and peak.micrometers_left_out == depth_left_out(period, history)
+}
+
+// Whether a summary gives the history's times, totals, gaps and peaks. No history has no summary.
+pub spec fn sums_up(summary: Storm?, periods: [Period], history: [Interval]) -> Bool {
+  storm = summary else return history.is_empty()
+
+  storm.start == history.first()?.start
+    and storm.end == history.filter(interval => interval.tips > 0).last()?.end
+    and storm.tips == history.sum(interval => interval.tips)
+    and storm.micrometers == history.sum(interval => interval.micrometers)
+    and storm.gaps == history.filter(interval => interval.is_gap())
+    and storm.peaks.size == periods.size
+    and every i, peak in storm.peaks { is_peak_of(peak, periods[i], history) }
 }
 
 // A Crossing with unbounded numbers, so that a claim can build one.

@@ -9,7 +9,8 @@ must not panic
 import ./counter { counts_in_full, is_faithful, keeps_its_place, settles_doubt }
 import ./gauge { Gauge, Sample, Time, latest_time }
 import ./station {
-  BadStation, Settings, Station, Update, cuts_at_dry_spells, ignores_repeats, raises_alarms,
+  BadStation, Settings, Station, Update, cuts_at_dry_spells, ignores_repeats, hands_over_storm,
+  raises_alarms, shows_open_storm,
 }
 import ./storm { Storm }
 
@@ -59,6 +60,7 @@ export fn Network.remove_station(edit self, id: u64) -> Storm? fails UnknownStat
   claim @differs_only_at(old self, id) and not @stations.has(id)
   claim succeeds == (old @stations).has(id)
   claim if succeeds { (result?.tips else 0) == (old self).open_tips(id) }
+  claim if succeeds { shows_open_storm((old @stations)[id], result, :cut_short) }
 
   station = @stations.swap_remove(id) else fail UnknownStation { id }
   station.cutter.summary(:cut_short)
@@ -66,6 +68,9 @@ export fn Network.remove_station(edit self, id: u64) -> Storm? fails UnknownStat
 
 // Returns the station's open storm as it stands, if it has one.
 export fn Network.open_storm(self, id: u64) -> Storm? fails UnknownStation {
+  claim succeeds == @stations.has(id)
+  claim if succeeds { shows_open_storm(@stations[id], result, :still_open) }
+
   station = @stations.get(id) else fail UnknownStation { id }
   station.cutter.summary(:still_open)
 }
@@ -90,6 +95,7 @@ export fn Network.push(edit self, reading: Reading, now: Int) -> Update fails Re
       and ignores_repeats(before, reading.time, after, result)
       and cuts_at_dry_spells(before, reading.counter, after, result)
       and raises_alarms(before, after, result)
+      and hands_over_storm(before, result)
   }
 
   claim if succeeds and (old @stations).get(id) is some(before) {

@@ -2,8 +2,8 @@
 
 import ./counter { Counter, Verdict }
 import ./gauge { BadGauge, Gauge, Interval, Sample, Time }
-import ./history { announces }
-import ./storm { Cutter, Storm }
+import ./history { announces, sums_up }
+import ./storm { Cutter, Ending, Storm }
 import ./window { Crossing, Period }
 
 // How to read one station, and what to watch for there.
@@ -107,4 +107,19 @@ pub spec fn raises_alarms(before: Station, after: Station, update: Update) -> Bo
     and after.cutter.periods == cutter.periods
     and after.cutter.history()
       == if update.closed is none { cutter.history_with(interval) } else { [] }
+}
+
+// A storm that closes is summed up from its whole history, with the interval that closed it.
+pub spec fn hands_over_storm(before: Station, update: Update) -> Bool {
+  storm = update.closed else return true
+
+  storm.ending is :dry_spell
+    and update.interval is some(interval)
+    and sums_up(storm, before.cutter.periods, before.cutter.history_with(interval))
+}
+
+// Whether a summary is of the station's open storm, or is none because there isn't one.
+pub spec fn shows_open_storm(station: Station, summary: Storm?, ending: Ending) -> Bool {
+  sums_up(summary, station.cutter.periods, station.cutter.history())
+    and if summary is some(storm) { storm.ending == ending }
 }

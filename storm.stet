@@ -1,7 +1,7 @@
 // Divides one station's rain into storms at its long dry spells.
 
 import ./gauge { Interval, Time, most_micrometers_per_second }
-import ./history { alarms_due, announces, as_alarms }
+import ./history { announces, sums_up }
 import ./window { Crossing, Peak, Period, Window }
 
 pub type Ending =
@@ -51,9 +51,18 @@ spec fn OpenStorm.is_at(self, time: Int) -> Bool {
     and every window in @windows { window.is_at(time) and window.history == @history }
 }
 
+// Whether the running totals and lists are those of the history.
+spec fn OpenStorm.is_up_to_date(self) -> Bool {
+  @start == @history.first()?.start
+    and @last_rain == @history.filter(interval => interval.tips > 0).last()
+    and @tips == @history.sum(interval => interval.tips)
+    and @micrometers == @history.sum(interval => interval.micrometers)
+    and @gaps == @history.filter(interval => interval.is_gap())
+}
+
 fn OpenStorm.add(edit self, interval: Interval, dry_spell: Int) -> List<Crossing> {
   proved require interval.is_sound() and @is_at(interval.start)
-  claim @is_at(interval.end)
+  claim @is_at(interval.end) and @start == old @start
   claim @tips == old @tips + interval.tips
     and @micrometers == old @micrometers + interval.micrometers
   claim @last_rain == if interval.tips > 0 { interval } else { old @last_rain }
@@ -108,7 +117,7 @@ pub spec fn Cutter.is_at(self, time: Int) -> Bool {
     and if @open is some(storm) {
       storm.is_at(time)
         and storm.periods() == @periods
-        and storm.history.size > 0
+        and storm.is_up_to_date()
         and storm.last_rain.end <= dry_since
         and every gap in storm.gaps {
           (gap.change is :unchanged and gap.tips == 0) or gap.end <= dry_since
@@ -172,6 +181,12 @@ pub fn Cutter.close_if_dry(edit self) -> Storm? {
 
 // Describes the storm that's open, if there is one.
 pub fn Cutter.summary(self, ending: Ending) -> Storm? {
+  claim every time: Time {
+    if @is_at(time) { sums_up(result, @periods, @history()) }
+  }
+
+  claim if result is some(storm) { storm.ending == ending }
+
   storm = try @open
   Storm {
     start: storm.start,
