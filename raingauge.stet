@@ -9,8 +9,8 @@ must not panic
 import ./counter { counts_in_full, is_faithful, keeps_its_place, settles_doubt }
 import ./gauge { Gauge, Sample, Time, latest_time }
 import ./station {
-  BadStation, Settings, Station, Update, cuts_at_dry_spells, ignores_repeats, hands_over_storm,
-  raises_alarms, shows_open_storm,
+  BadStation, Settings, Station, Update, cuts_at_dry_spells, hands_over_storm, ignores_repeats,
+  is_allowed, raises_alarms, shows_open_storm, starts_afresh,
 }
 import ./storm { Storm }
 
@@ -49,6 +49,10 @@ export fn Network.new() -> Network { Network { stations: Map() } }
 export fn Network.add_station(edit self, id: u64, settings: Settings) fails BadStation {
   claim @differs_only_at(old self, id) and @open_tips(id) == (old self).open_tips(id)
   claim if fails { identical(self, old self) }
+  claim succeeds == (not (old @stations).has(id) and is_allowed(settings))
+  claim if succeeds {
+    @stations.get(id) is some(station) and starts_afresh(station, settings)
+  }
 
   if @stations.has(id) { fail :already_added }
   @stations[id] = Station.new(settings)

@@ -58,6 +58,33 @@ pub fn Station.push(edit self, sample: Sample) -> Update {
   Update { verdict, interval, crossings, closed: @cutter.close_if_dry() }
 }
 
+// The ranges that the header gives, written out again so that they don't come from the checks.
+pub spec fn is_allowed(settings: Settings) -> Bool {
+  spec gauge = settings.gauge
+
+  gauge.counter_size >= 2
+    and 1 <= gauge.rollover_margin <= gauge.counter_size
+    and 1 <= gauge.max_tips_per_minute <= 6000
+    and 1 <= gauge.micrometers_per_tip <= 100_000
+    and gauge.max_silence >= 1
+    and gauge.max_clock_lead >= 0
+    and settings.dry_spell >= 1
+    and every period in settings.periods {
+      period.length >= 1 and every threshold in period.thresholds { threshold >= 1 }
+    }
+}
+
+// The other rules are stated in terms of a station's own settings, so those have to be the
+// caller's.
+pub spec fn starts_afresh(station: Station, settings: Settings) -> Bool {
+  station.counter.gauge == settings.gauge
+    and station.counter.last is none
+    and station.cutter.dry_spell == settings.dry_spell
+    and station.cutter.periods == settings.periods
+    and station.cutter.dry_seconds == 0
+    and station.cutter.history().is_empty()
+}
+
 // A station remembers how far its readings have reached, and one that goes no further does nothing.
 pub spec fn ignores_repeats(before: Station, time: Int, after: Station, update: Update) -> Bool {
   spec is_empty = update.interval is none and update.crossings.is_empty() and update.closed is none
