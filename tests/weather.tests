@@ -2,6 +2,7 @@
 // with the rain that really fell and with a slow, plain model.
 
 import random
+import ../gauge { Interval }
 import ../helpers { usual_gauge }
 import ../raingauge { Network, Reading }
 import ../station { Settings }
@@ -15,10 +16,23 @@ const periods: List<Period> = [
   Period { length: 120, thresholds: [2000] },
   Period { length: 900, thresholds: [12_000, 4000] },
   Period { length: 3600, counts_outages: true, thresholds: [30_000] },
+  Period { length: 600, thresholds: [200, 1000] },
+  Period { length: 3600, thresholds: [6000] },
 ]
 
 // What the gauge can know about the time between two reports that got through.
-data Span { start: Int, end: Int, tips: Int, has_restart: Bool, ends_at_zero: Bool = false }
+data Span {
+  start: Int,
+  end: Int,
+  // The count at the start.
+  counter: Int,
+  tips: Int = 0,
+  has_restart: Bool = false,
+  has_jump: Bool = false,
+  ends_at_zero: Bool = false,
+  // The counts that were sent in between, and that no rain explains.
+  wild_counts: List<Int> = [],
+}
 
 data World {
   // The tips that really fell in each minute.
@@ -27,19 +41,40 @@ data World {
   spans: List<Span> = [],
 }
 
-// The counter either rolls over or restarts once, far from its top, so that the readings have just
-// one meaning.
-fn make_world(seed: u64) -> World {
-  var rng = random.new(seed), world = World {}
+// Returns a count that's far from 0, from the top and from each one that the span has seen.
+fn far_count(edit rng: random.Rng, span: Span, counter: Int) -> Int {
+  loop {
+    count = 5000 + rng.below(40_000)
+    if (span.wild_counts + [span.counter, counter]).all(seen => (count - seen).abs() > 5000) {
+      return count
+    }
+  }
+}
+
+// Returns where the counter jumps to. Some jumps are only just too far, so that by the next reading
+// they could pass for rain, or for a restart and rain.
+fn jump_target(edit rng: random.Rng, span: Span, counter: Int, will_restart: Bool) -> Int {
+  too_many = (span.end - span.start) / 60 * usual_gauge.max_tips_per_minute + 2 + rng.below(10)
+  match rng.below(3) {
+    0 if span.wild_counts.is_empty() and span.counter < 45_000 => span.counter + too_many
+    1 if span.wild_counts.is_empty() and span.counter > 10_000 and not will_restart => too_many
+    else => far_count(edit rng, span, counter)
+  }
+}
+
+// The counter either rolls over or restarts once, far from its top, and a jump is followed by a
+// true count, so that the readings have just one meaning.
+fn make_world(seed: u64, has_wild_counts: Bool) -> World {
+  var rng = random.new(seed), faults = random.new(~seed), world = World {}
   restart_at = if rng.below(2) == 0 { rng.below(minutes) } else { -1 }
   var counter = if restart_at < 0 { 65_535 - rng.below(200) } else { 30_000 }
-  var span = Span { start: 0, end: 0, tips: 0, has_restart: false }
+  var span = Span { start: 0, end: 0, counter }
   var heaviest = 0, next_report = 1
   world.readings.push(Reading { station: 1, time: 0, counter })
 
   for minute in 0..minutes {
     if minute == restart_at {
-      (counter, span) = (0, Span { ..span, tips: 0, has_restart: true })
+      (counter, span) = (0, Span { ..span, tips: 0, has_restart: true, has_jump: false })
     }
 
     if rng.below(20) == 0 { heaviest = [0, 0, 0, 1, 3, 20][rng.below(6)] }
@@ -50,14 +85,30 @@ fn make_world(seed: u64) -> World {
     if minute + 1 < next_report { continue }
 
     span.end = (minute + 1) * 60
-    span.ends_at_zero = counter == 0
-    world.spans.push(span)
-    world.readings.push(Reading { station: 1, time: span.end, counter })
+    time = span.end
+    var sent = counter
+    if has_wild_counts
+        and not span.has_jump
+        and span.wild_counts.size < 2
+        and faults.below(8) == 0 {
+      if faults.below(3) == 0 {
+        counter = jump_target(edit faults, span, counter, will_restart: minute < restart_at)
+        (sent, span) = (counter, Span { ..span, tips: 0, has_jump: true })
+      } else {
+        sent = far_count(edit faults, span, counter)
+      }
+
+      span.wild_counts.push(sent)
+    } else {
+      world.spans.push(Span { ..span, ends_at_zero: counter == 0 })
+      span = Span { start: time, end: time, counter }
+    }
+
+    world.readings.push(Reading { station: 1, time, counter: sent })
     if rng.below(4) == 0 {
       world.readings.push(world.readings[rng.below(world.readings.size)])
     }
 
-    span = Span { start: span.end, end: span.end, tips: 0, has_restart: false }
     next_report = minute + 2 + rng.below(if rng.below(12) == 0 { 80 } else { 5 })
   }
 
@@ -66,7 +117,11 @@ fn make_world(seed: u64) -> World {
 
 fn World.true_tips(self, start: Int, end: Int) -> Int { @rain[start / 60..end / 60].sum() }
 
-data Answers { storms: List<Storm> = [], crossings: List<Crossing> = [] }
+data Answers {
+  intervals: List<Interval> = [],
+  storms: List<Storm> = [],
+  crossings: List<Crossing> = [],
+}
 
 fn run_library(world: World) -> Answers {
   var network = Network.new(), answers = Answers {}
@@ -74,6 +129,7 @@ fn run_library(world: World) -> Answers {
   for reading in world.readings {
     update = network.push(reading, minutes * 60)
     expect update.crossings.all(crossing => crossing.rain.end == reading.time)
+    if update.interval is some(interval) { answers.intervals.push(interval) }
     answers.crossings.extend(update.crossings)
     if update.closed is some(storm) {
       expect world.true_tips(reading.time - dry_spell, reading.time) == 0
@@ -89,7 +145,7 @@ fn Span.is_outage(self) -> Bool { @end - @start > 600 }
 
 // A counter that stays at 0 through an outage looks just like one that restarted.
 fn Span.is_doubtful(self) -> Bool {
-  @has_restart or (@is_outage() and @tips == 0 and @ends_at_zero)
+  @has_restart or @has_jump or (@is_outage() and @tips == 0 and @ends_at_zero)
 }
 
 // Returns the indexes of each storm's first span and of the one after its last.
@@ -149,6 +205,14 @@ fn model_crossings(spans: [Span]) -> List<Crossing> {
 
 fn expect_model_agrees(world: World) {
   answers = run_library(world)
+  expect answers.intervals.size == world.spans.size
+  for at, span in world.spans {
+    interval = answers.intervals[at]
+    expect interval.start == span.start and interval.end == span.end and interval.tips == span.tips
+    expect interval.is_outage == span.is_outage() and interval.may_miss_rain() == span.is_doubtful()
+    expect (interval.change is :jumped) == span.has_jump
+  }
+
   expected = model_storms(world.spans)
   expect answers.storms.size == expected.size
 
@@ -163,7 +227,7 @@ fn expect_model_agrees(world: World) {
 
     var gaps = List<(Int, Int)>()
     for span in spans {
-      if span.is_outage() or span.has_restart { gaps.push((span.start, span.end)) }
+      if span.is_outage() or span.has_restart or span.has_jump { gaps.push((span.start, span.end)) }
     }
 
     expect storm.gaps.map(gap => (Int(gap.start), Int(gap.end))) == gaps
@@ -175,16 +239,34 @@ fn expect_model_agrees(world: World) {
 
 test "storms, gaps, peaks and crossings agree with a plain model" (seed: u64) {
   set_time_limit(120s)
-  expect_model_agrees(make_world(seed))
+  expect_model_agrees(make_world(seed, has_wild_counts: false))
+}
+
+test "the model agrees when counts are garbled and the counter jumps" (seed: u64) {
+  set_time_limit(120s)
+  expect_model_agrees(make_world(seed, has_wild_counts: true))
+}
+
+test "the made-up weather has each kind of wild count" {
+  var spans = List<Span>()
+  for seed in 0..20 {
+    spans.append(make_world(u64(seed), has_wild_counts: true).spans)
+  }
+
+  expect spans.any(span => span.wild_counts.size == 2 and not span.has_jump)
+
+  jumps = spans.filter(span => span.has_jump and span.tips > 0)
+  expect jumps.any(span => span.is_outage()) and jumps.any(span => not span.is_outage())
+  expect spans.any(span => span.has_jump and span.counter > 10_000 and span.wild_counts[0] < 200)
 }
 
 test "the model agrees when the counter rolls over to exactly 0 before an outage" {
-  expect_model_agrees(make_world(8_589_934_848))
+  expect_model_agrees(make_world(8_589_934_848, has_wild_counts: false))
 }
 
 test "nothing is reported that didn't fall, and nothing is missed without a mark" (seed: u64) {
   set_time_limit(120s)
-  world = make_world(seed)
+  world = make_world(seed, has_wild_counts: each(false, true))
   for storm in run_library(world).storms {
     fell = world.true_tips(storm.start, storm.end)
     expect storm.tips == fell or (storm.tips < fell and storm.gaps.any(gap => gap.may_miss_rain()))
