@@ -72,6 +72,13 @@ pub spec fn sums_up(summary: Storm?, periods: [Period], history: [Interval]) -> 
     and every i, peak in storm.peaks { is_peak_of(peak, periods[i], history) }
 }
 
+// Whether a dry spell could lie between two tips, in one interval or in two that have none between.
+pub spec fn has_room_for_dry_spell(history: [Interval], dry_spell: Int) -> Bool {
+  spec rain = history.filter(interval => interval.tips > 0)
+
+  any i in 0..rain.size { rain[i].end - rain[max(i - 1, 0)].start > dry_spell }
+}
+
 // A Crossing with unbounded numbers, so that a claim can build one.
 pub spec data Alarm { length: Int, threshold: Int, start: Int?, end: Int, micrometers: Int }
 

@@ -10,7 +10,7 @@ import ./counter { counts_in_full, is_faithful, keeps_its_place, settles_doubt }
 import ./gauge { Gauge, Sample, Time, latest_time }
 import ./station {
   BadStation, Settings, Station, Update, cuts_at_dry_spells, hands_over_storm, ignores_repeats,
-  is_allowed, raises_alarms, shows_open_storm, starts_afresh,
+  is_allowed, raises_alarms, records_history, shows_open_storm, starts_afresh,
 }
 import ./storm { Storm }
 
@@ -98,7 +98,8 @@ export fn Network.push(edit self, reading: Reading, now: Int) -> Update fails Re
       and @stations.get(id) is some(after)
       and ignores_repeats(before, reading.time, after, result)
       and cuts_at_dry_spells(before, reading.counter, after, result)
-      and raises_alarms(before, after, result)
+      and records_history(before.cutter, after.cutter, result)
+      and raises_alarms(before, result)
       and hands_over_storm(before, result)
   }
 

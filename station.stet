@@ -124,16 +124,27 @@ pub spec fn cuts_at_dry_spells(
     }
 }
 
-// The storm's history is made of the very intervals that the caller is given, and each update has
-// the crossings that its interval makes due.
-pub spec fn raises_alarms(before: Station, after: Station, update: Update) -> Bool {
-  interval = update.interval else return update.crossings.is_empty()
-  spec cutter = before.cutter
+// The rules below judge a storm by its history, so that has to be the very intervals that the
+// caller was given.
+pub spec fn records_history(before: Cutter, after: Cutter, update: Update) -> Bool {
+  interval = update.interval else return identical(after, before)
+  spec history = if update.closed is none { before.history_with(interval) } else { [] }
 
-  announces(update.crossings, cutter.periods, cutter.history(), interval)
-    and after.cutter.periods == cutter.periods
-    and after.cutter.history()
-      == if update.closed is none { cutter.history_with(interval) } else { [] }
+  after.periods == before.periods
+    and after.history() == history
+    and after.has_unsure_start()
+      == if history.is_empty() {
+        after.dry_seconds < after.dry_spell
+      } else {
+        before.has_unsure_start()
+      }
+}
+
+// An update has just the crossings that its own interval makes due.
+pub spec fn raises_alarms(before: Station, update: Update) -> Bool {
+  interval = update.interval else return update.crossings.is_empty()
+
+  announces(update.crossings, before.cutter.periods, before.cutter.history(), interval)
 }
 
 // A storm that closes is summed up from its whole history, with the interval that closed it.
@@ -143,10 +154,12 @@ pub spec fn hands_over_storm(before: Station, update: Update) -> Bool {
   storm.ending is :dry_spell
     and update.interval is some(interval)
     and sums_up(storm, before.cutter.periods, before.cutter.history_with(interval))
+    and before.cutter.marks(storm, before.cutter.history_with(interval))
 }
 
 // Whether a summary is of the station's open storm, or is none because there isn't one.
 pub spec fn shows_open_storm(station: Station, summary: Storm?, ending: Ending) -> Bool {
   sums_up(summary, station.cutter.periods, station.cutter.history())
+    and station.cutter.marks(summary, station.cutter.history())
     and if summary is some(storm) { storm.ending == ending }
 }

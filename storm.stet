@@ -1,7 +1,7 @@
 // Divides one station's rain into storms at its long dry spells.
 
 import ./gauge { Interval, Time, most_micrometers_per_second }
-import ./history { announces, sums_up }
+import ./history { announces, has_room_for_dry_spell, sums_up }
 import ./window { Crossing, Peak, Period, Window }
 
 pub type Ending =
@@ -67,6 +67,10 @@ fn OpenStorm.add(edit self, interval: Interval, dry_spell: Int) -> List<Crossing
     and @micrometers == old @micrometers + interval.micrometers
   claim @last_rain == if interval.tips > 0 { interval } else { old @last_rain }
   claim @gaps == if interval.is_gap() { old @gaps + [interval] } else { old @gaps }
+  claim @may_have_begun_earlier == old @may_have_begun_earlier
+  claim @may_be_several
+    == (old @may_be_several
+      or (interval.tips > 0 and interval.end - (old @last_rain).start > dry_spell))
   claim @history == old @history + [interval] and @periods() == (old self).periods()
   claim announces(result, @periods(), old @history, interval)
 
@@ -118,6 +122,7 @@ pub spec fn Cutter.is_at(self, time: Int) -> Bool {
       storm.is_at(time)
         and storm.periods() == @periods
         and storm.is_up_to_date()
+        and storm.may_be_several == has_room_for_dry_spell(storm.history, @dry_spell)
         and storm.last_rain.end <= dry_since
         and every gap in storm.gaps {
           (gap.change is :unchanged and gap.tips == 0) or gap.end <= dry_since
@@ -137,6 +142,19 @@ pub spec fn Cutter.history_with(self, next: Interval) -> [Interval] {
   if @history().is_empty() and next.tips == 0 { [] } else { @history() + [next] }
 }
 
+// Whether the open storm, or one that began next, follows less than a whole dry spell.
+pub spec fn Cutter.has_unsure_start(self) -> Bool {
+  @open?.may_have_begun_earlier else (@dry_seconds < @dry_spell)
+}
+
+// Whether a summary's two marks are right for a storm of this cutter with that history.
+pub spec fn Cutter.marks(self, summary: Storm?, history: [Interval]) -> Bool {
+  storm = summary else return true
+
+  storm.may_have_begun_earlier == @has_unsure_start()
+    and storm.may_be_several == has_room_for_dry_spell(history, @dry_spell)
+}
+
 pub fn Cutter.new(dry_spell: Int, periods: [Period]) -> Cutter { Cutter { dry_spell, periods } }
 
 // Takes in the interval that follows the last one, and returns the thresholds that it crosses.
@@ -144,6 +162,7 @@ pub fn Cutter.add(edit self, interval: Interval) -> List<Crossing> {
   proved require interval.is_sound() and @is_at(interval.start)
   claim @is_at(interval.end) and @dry_spell == old @dry_spell
   claim @periods == old @periods and @history() == (old self).history_with(interval)
+  claim @history().is_empty() or @has_unsure_start() == (old self).has_unsure_start()
   claim announces(result, @periods, (old self).history(), interval)
   claim @open_tips() == (old self).open_tips() + interval.tips
   claim @dry_seconds
@@ -182,7 +201,9 @@ pub fn Cutter.close_if_dry(edit self) -> Storm? {
 // Describes the storm that's open, if there is one.
 pub fn Cutter.summary(self, ending: Ending) -> Storm? {
   claim every time: Time {
-    if @is_at(time) { sums_up(result, @periods, @history()) }
+    if @is_at(time) {
+      sums_up(result, @periods, @history()) and @marks(result, @history())
+    }
   }
 
   claim if result is some(storm) { storm.ending == ending }
