@@ -81,6 +81,9 @@ export fn Network.open_storm(self, id: u64) -> Storm? fails UnknownStation {
 
 // Takes in a reading that arrived at `now`, by the daemon's clock, and returns what it showed.
 export fn Network.push(edit self, reading: Reading, now: Int) -> Update fails Refusal {
+  // A report that hung the call would stop the daemon as surely as a panic.
+  claim terminates
+
   spec id = reading.station
   claim @differs_only_at(old self, id)
   claim if fails { identical(@stations.get(id), (old @stations).get(id)) }
