@@ -50,17 +50,15 @@ proof fn wettest_follows(
 
   claim is_wettest(after, period, longer)
 
+  // A period that ends sooner holds what it did before.
   prove every end: Time {
     if end < interval.end {
       rain_inside(period, longer, end) == rain_inside(period, history, end)
     }
-  } by {
-    joins_periods(period, history, interval, end)
   }
 
+  // One that ends later can only have drained.
   prove every end: Time {
     if end >= interval.end { 0 <= depth_at(period, longer, end) <= depth }
-  } by {
-    only_drains(period, longer, interval.end, end)
   }
 }
