@@ -36,7 +36,7 @@
   Otherwise only the tips since 0 are counted, and the stretch is a gap that may miss rain.
 - A count that no believable rain explains is held. If the next reading follows on from it with less
   rain than from the last good one, the counter jumped, and the leap is a gap and not rain.
-- A held or refused reading doesn't end an outage, so a gauge that sends only garbage is listed as silent.
+- A held or refused reading doesn't end an outage, so a gauge that sends only garbage is silent.
 - A count that believable rain does explain is believed. So a wrong count can pass after a long
   outage, and a whole lap of the counter, or a restart that ends at or above the old count, isn't seen.
 - A counter that reads 0 on both sides of an outage doesn't show that it was dry.
@@ -46,5 +46,7 @@
   station reports or is removed.
 - An outage's rain all goes to one storm: the open one, or a new one that starts with the outage.
 - One tip is enough to make a storm.
+- A storm `may_be_several` if one interval with rain, or two with no rain between them, span more than
+  the dry spell. That goes by the times alone, so even a single tip in a long outage is marked.
 - Each gap is reported when it ends, in a storm or not. A storm's summary also lists those from its
   start to its close, dry ones included.
