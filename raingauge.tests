@@ -44,6 +44,23 @@ test "a reading from the future doesn't make the true ones late" {
   expect network.push(Reading { station: 1, time: 1120, counter: 6 }, 1060).verdict == :counted
 }
 
+test "a cloudburst's report raises its alarm, even if a garbled copy came first" {
+  periods: List<Period> = [Period { length: 300, thresholds: [10_000] }]
+  var network = Network.new()
+  network.add_station(1, Settings { ..usual_settings, periods })
+  _ = network.report(1, 0, 4000)
+  expect network.report(1, 300, 31_000).verdict == :held
+
+  resent = network.report(1, 300, 4070)
+  expect resent.verdict == :counted
+  expect resent.crossings.map(crossing => crossing.rain.micrometers) == [14_000]
+
+  // Neither copy adds anything if it comes again.
+  expect network.report(1, 300, each(31_000, 4070)).interval is none
+  expect network.report(1, 600, 4072).interval?.tips == 2
+  expect network.open_storm(1) is some(storm) and storm.tips == 72 and storm.gaps.is_empty()
+}
+
 test "removing a station hands over its open storm" {
   var network = two_stations()
   _ = network.report(1, 0, 100)
