@@ -25,7 +25,10 @@ pub type Counter {
 }
   claim if @last is some(last) { last.counter < @gauge.counter_size }
   claim if @suspect is some(suspect) {
-    0 < suspect.counter < @gauge.counter_size and @last is some(last) and last.time < suspect.time
+    0 < suspect.counter < @gauge.counter_size
+      and @last is some(last)
+      and last.time < suspect.time
+      and tips_shown(@gauge, last, suspect) is none
   }
 
 pub fn Counter.new(gauge: ValidGauge) -> Counter { Counter { gauge } }
@@ -35,18 +38,37 @@ pub spec fn Counter.has_reached(self, time: Int) -> Bool {
   (@last is some(last) and time <= last.time) or (@suspect is some(held) and time <= held.time)
 }
 
+// Whether a sample can still tell the counter something. A count that wasn't believed leaves its
+// time open for one that is.
+pub spec fn Counter.is_news(self, sample: Sample) -> Bool {
+  not @has_reached(sample.time)
+    or (@suspect?.time == sample.time
+      and @last is some(last)
+      and tips_shown(@gauge, last, sample) is not none)
+}
+
+// A sample that has come in is never news again, and only news changes anything.
+pub spec fn takes_in_once(before: Counter, sample: Sample, after: Counter) -> Bool {
+  not after.is_news(sample)
+    and (every past: Sample {
+      if after.is_news(past) { before.is_news(past) }
+    })
+    and (before.is_news(sample) or identical(after, before))
+}
+
 // Returns the interval that the sample ends, if it's counted.
 pub fn Counter.advance(edit self, sample: Sample) -> (Verdict, Interval?) {
   require sample.counter < @gauge.counter_size
 
   claim @gauge == old @gauge
 
-  // A repeated report adds nothing, whatever came in between.
   claim every time: Time {
     @has_reached(time) == (time <= sample.time or (old self).has_reached(time))
   }
 
-  claim if (old self).has_reached(sample.time) { result.1 is none and identical(self, old self) }
+  // A repeated report adds nothing, whatever came in between.
+  claim takes_in_once(old self, sample, self)
+  claim (old self).is_news(sample) or result.1 is none
 
   // Each interval begins where the one before it ended.
   claim (result.0 is :counted) == (result.1 is not none)
@@ -132,13 +154,14 @@ pub spec fn is_faithful(gauge: ValidGauge, from: Sample, to: Sample, interval: I
     and (interval.change is :unchanged) == is_shown_dry
 }
 
-// Believable rain is counted in full, across a rollover too, unless a held reading is in the way.
+// Believable rain is counted in full, across a rollover too, and even if a garbled copy of its
+// report came first. Only a held reading from another time can be in the way.
 pub spec fn counts_in_full(before: Counter, sample: Sample, counted: Interval?) -> Bool {
   last = before.last else return true
   spec gauge = before.gauge
   spec tips = tips_forward(gauge, last, sample)
   spec is_near_top = gauge.counter_size - last.counter <= gauge.rollover_margin
-  spec is_next = before.suspect is none and last.time < sample.time
+  spec is_next = last.time < sample.time and (before.suspect?.time else sample.time) == sample.time
   spec is_in_reach = last.counter <= sample.counter or is_near_top
 
   if is_next and is_in_reach and is_believable(gauge, tips, sample.time - last.time) {
@@ -165,13 +188,13 @@ spec fn tips_shown(gauge: ValidGauge, from: Sample, to: Sample) -> Int? {
 // What a new reading counts, after a restart or a held reading too.
 pub spec fn settles_doubt(before: Counter, sample: Sample, counted: Interval?) -> Bool {
   last = before.last else return counted is none
-  if before.has_reached(sample.time) { return counted is none }
+  if not before.is_news(sample) { return counted is none }
 
   spec gauge = before.gauge
   spec direct = tips_shown(gauge, last, sample)
 
   // A leap is never rain, even if it could pass for a restart or a long outage's downpour.
-  if before.suspect is some(held) and runs_on(gauge, held, sample) {
+  if before.suspect is some(held) and held.time < sample.time and runs_on(gauge, held, sample) {
     spec since_leap = tips_forward(gauge, held, sample)
     if direct is none or (direct is some(tips) and since_leap < tips) {
       return counted is some(jump) and jump.change is :jumped and jump.tips == since_leap
@@ -198,7 +221,7 @@ pub spec fn keeps_its_place(
   verdict: Verdict,
 ) -> Bool {
   spec newest = before.suspect else before.last
-  spec is_new = not before.has_reached(sample.time)
+  spec is_new = before.is_news(sample)
   spec is_good = after.last == sample and after.suspect is none
 
   after.gauge == before.gauge and match verdict {
@@ -207,7 +230,8 @@ pub spec fn keeps_its_place(
     :held =>
       before.last is not none and is_new and after.last == before.last and after.suspect == sample
     :repeated => newest == sample
-    :conflicting => newest is some(known) and known.time == sample.time and known != sample
+    :conflicting =>
+      not is_new and newest is some(known) and known.time == sample.time and known != sample
     :late => newest is some(known) and sample.time < known.time
   }
 }

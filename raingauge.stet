@@ -97,9 +97,10 @@ export fn Network.push(edit self, reading: Reading, now: Int) -> Update fails Re
   }
 
   claim if succeeds {
+    spec sample = Sample { time: reading.time, counter: reading.counter }
     (old @stations).get(id) is some(before)
       and @stations.get(id) is some(after)
-      and ignores_repeats(before, reading.time, after, result)
+      and ignores_repeats(before, sample, after, result)
       and cuts_at_dry_spells(before, reading.counter, after, result)
       and records_history(before.cutter, after.cutter, result)
       and raises_alarms(before, result)

@@ -1,6 +1,6 @@
 // Puts one station's readings through its counter, and the rain that they show into its storms.
 
-import ./counter { Counter, Verdict }
+import ./counter { Counter, Verdict, takes_in_once }
 import ./gauge { BadGauge, Gauge, Interval, Sample, Time }
 import ./history { announces, sums_up }
 import ./storm { Cutter, Ending, Storm }
@@ -85,13 +85,20 @@ pub spec fn starts_afresh(station: Station, settings: Settings) -> Bool {
     and station.cutter.history().is_empty()
 }
 
-// A station remembers how far its readings have reached, and one that goes no further does nothing.
-pub spec fn ignores_repeats(before: Station, time: Int, after: Station, update: Update) -> Bool {
+// A station remembers how far its readings have reached, and one that it has had does nothing.
+pub spec fn ignores_repeats(
+  before: Station,
+  sample: Sample,
+  after: Station,
+  update: Update,
+) -> Bool {
   spec is_empty = update.interval is none and update.crossings.is_empty() and update.closed is none
 
   (every past: Time {
-    after.counter.has_reached(past) == (past <= time or before.counter.has_reached(past))
-  }) and if before.counter.has_reached(time) { is_empty and identical(after, before) }
+    after.counter.has_reached(past) == (past <= sample.time or before.counter.has_reached(past))
+  })
+    and takes_in_once(before.counter, sample, after.counter)
+    and if not before.counter.is_news(sample) { is_empty and identical(after, before) }
 }
 
 // A storm closes as soon as the counter has stood still for a dry spell, and never before.

@@ -87,10 +87,8 @@ fn make_world(seed: u64, has_wild_counts: Bool) -> World {
     span.end = (minute + 1) * 60
     time = span.end
     var sent = counter
-    if has_wild_counts
-        and not span.has_jump
-        and span.wild_counts.size < 2
-        and faults.below(8) == 0 {
+    can_go_wild = has_wild_counts and not span.has_jump and span.wild_counts.size < 2
+    if can_go_wild and faults.below(8) == 0 {
       if faults.below(3) == 0 {
         counter = jump_target(edit faults, span, counter, will_restart: minute < restart_at)
         (sent, span) = (counter, Span { ..span, tips: 0, has_jump: true })
@@ -100,6 +98,12 @@ fn make_world(seed: u64, has_wild_counts: Bool) -> World {
 
       span.wild_counts.push(sent)
     } else {
+      // A garbled copy of a true report is in no span, since it shouldn't change any answer.
+      if can_go_wild and faults.below(8) == 0 {
+        garbled = far_count(edit faults, span, counter)
+        world.readings.push(Reading { station: 1, time, counter: garbled })
+      }
+
       world.spans.push(Span { ..span, ends_at_zero: counter == 0 })
       span = Span { start: time, end: time, counter }
     }
