@@ -30,7 +30,8 @@
 - Rain is only counted from a station's first reading on.
 - A reading that's older than the newest is ignored. Its tips are already in the newer count, but
   a backlog that arrives newest first doesn't fill in the outage.
-- Of two counts for one time, the first stands. The next reading makes up any difference.
+- Of two counts for one time, the first believable one stands, so a garbled report can be sent again
+  intact. The next reading makes up any difference.
 - A reading that's dated too far ahead of the daemon's clock is refused.
 - A fall is a rollover if the counter was within `rollover_margin` of its top and the rate allows it.
   Otherwise only the tips since 0 are counted, and the stretch is a gap that may miss rain.

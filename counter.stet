@@ -9,9 +9,10 @@ pub type Verdict =
   | counted
   // It's the newest reading again.
   | repeated
-  // It has the newest reading's time, but another count. The one that came first stands.
+  // It has the newest reading's time, but another count. The one that came first stands, unless
+  // that was held and this one is believable, in which case this one is `counted`.
   | conflicting
-  // It's older than the newest reading, whose count already includes it.
+  // It's older than the newest reading, even a held one. Its tips are left to a later count.
   | late
   // No believable rain explains it. The next reading shows whether it was garbled or a jump.
   | held
@@ -88,11 +89,12 @@ pub fn Counter.advance(edit self, sample: Sample) -> (Verdict, Interval?) {
 
   newest = @suspect else last
   if sample.time < newest.time { return (:late, none) }
-  if sample.time == newest.time {
-    return (if sample == newest { :repeated } else { :conflicting }, none)
-  }
+  if sample == newest { return (:repeated, none) }
+  if sample.time == last.time { return (:conflicting, none) }
 
+  // The sample may share its time with the suspect, as when a garbled report is sent again intact.
   interval = least_rain(@gauge, last, @suspect, sample) else {
+    if sample.time == newest.time { return (:conflicting, none) }
     @suspect = sample
     return (:held, none)
   }
@@ -107,11 +109,12 @@ pub fn Counter.advance(edit self, sample: Sample) -> (Verdict, Interval?) {
 fn least_rain(gauge: ValidGauge, last: Sample, suspect: Sample?, sample: Sample) -> Interval? {
   proved require last.time < sample.time and max(last.counter, sample.counter) < gauge.counter_size
   proved require if suspect is some(held) {
-    held.time < sample.time and held.counter < gauge.counter_size
+    held.time <= sample.time and held.counter < gauge.counter_size
   }
 
   direct = interval_between(gauge, last, sample)
   leap = suspect else return direct
+  if leap.time == sample.time { return direct }
   onward = interval_between(gauge, leap, sample) else return direct
   if onward.may_miss_rain() { return direct }
   if direct is some(interval) and interval.tips <= onward.tips { return direct }

@@ -52,6 +52,23 @@ test "a held report can't vouch for itself by being sent again" {
     == [(:first, 0), (:held, 0), (:repeated, 0), (:counted, 1)]
 }
 
+test "a held count gives way to a believable one for the same time, and to no other" {
+  expect follow([(0, 10), (60, 5000), (60, 9000), (60, 12), (60, 13), (60, 5000), (120, 13)]) == [
+    (:first, 0),
+    (:held, 0),
+    (:conflicting, 0),
+    (:counted, 2),
+    (:conflicting, 0),
+    (:conflicting, 0),
+    (:counted, 1),
+  ]
+}
+
+test "a count that's one past a held one for the same time doesn't make it a jump" {
+  expect follow([(0, 10), (60, 5000), (60, 5001), (120, 11)])
+    == [(:first, 0), (:held, 0), (:conflicting, 0), (:counted, 1)]
+}
+
 test "a garbled count doesn't turn a rollover into a restart" {
   expect follow([(0, 65_530), (60, 30_000), (120, 2)]) == [(:first, 0), (:held, 0), (:counted, 8)]
 }
