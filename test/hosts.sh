@@ -23,7 +23,19 @@ expect_refused() {
     { printf 'not refused: %s\n' "$1"; exit 1; }
 }
 
-expect_refused '1 1721002500 40'
+# Cut the line after each of its bytes, and put noise in place of each.
+head='' tail='1 1721002500 4000'
+while [ -n "$tail" ]; do
+  rest=${tail#?}
+  for noise in '\0000' '\0377' + - x; do expect_refused "$head$noise$rest\n"; done
+  head=$head${tail%"$rest"} tail=$rest
+  expect_refused "$head"
+done
+
+# Extra blanks and a modem's CR LF aren't damage.
+grep -v '^#' hosts/c/monsoon.txt > dist/plain.txt
+dist/ingest < dist/plain.txt > dist/plain.out
+awk '{ printf " %s\t%s  %s \r\n", $1, $2, $3 }' dist/plain.txt | dist/ingest | diff dist/plain.out -
 
 compile test_load
 dist/test_load 1000 120
