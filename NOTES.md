@@ -51,3 +51,4 @@
   the dry spell. That goes by the times alone, so even a single tip in a long outage is marked.
 - Each gap is reported when it ends, in a storm or not. A storm's summary also lists those from its
   start to its close, dry ones included.
+- hosts/c/ingest.c refuses a line that has anything but digits and blanks, or that lacks its newline.

@@ -110,15 +110,19 @@ static void print_update(uint64_t station, const raingauge_Update *update) {
   if (update->closed.is_some) print_storm(station, &update->closed.value);
 }
 
+// Part of a count would pass for a restart and a downpour, so this takes only digits and blanks, and
+// only a line that reaches its newline.
 static bool parse_reading(char *line, raingauge_Reading *reading) {
   int64_t fields[3];
   for (int i = 0; i < 3; i++) {
-    char *start = line;
+    line += strspn(line, " \t");
+    if (*line < '0' || *line > '9') return false;
+
     errno = 0;
-    fields[i] = strtoll(start, &line, 10);
-    if (line == start || errno != 0) return false;
+    fields[i] = strtoll(line, &line, 10);
+    if (errno != 0) return false;
   }
-  if (fields[0] < 0 || line[strspn(line, " \t\r\n")] != '\0') return false;
+  if (line[strspn(line, " \t\r")] != '\n') return false;
 
   *reading = (raingauge_Reading){.station = fields[0], .time = fields[1], .counter = fields[2]};
   return true;
