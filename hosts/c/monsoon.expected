@@ -21,6 +21,7 @@ line 21 refused: time in the future
 3 ALARM: 15.0 mm in 15 min reached, with 68.0 mm from Jul 15 00:45 to Jul 15 01:00
 3 ALARM: 30.0 mm in 60 min reached, with 68.0 mm from Jul 15 00:45 to Jul 15 01:00
 3 ALARM: 50.0 mm in 60 min reached, with 68.0 mm from Jul 15 00:45 to Jul 15 01:00
+1 ignored: older than the newest reading
 2 STORM: 5.5 mm from Jul 15 10:00 to Jul 15 10:45, may have begun earlier, cut short
     wettest 15 min: 3.0 mm from Jul 15 10:00 to Jul 15 10:15
     wettest 60 min: 5.5 mm from Jul 15 10:00 to Jul 15 10:45

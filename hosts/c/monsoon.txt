@@ -27,3 +27,5 @@
 3 1721004300 65400
 # Inside the margin, a restart can't be told from a rollover, and gives 68 mm. README.md warns of it.
 3 1721005200 0
+# Station 1's clock is set back a year, and it goes on reporting heavy rain.
+1 1689442200 214
