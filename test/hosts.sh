@@ -37,5 +37,18 @@ grep -v '^#' hosts/c/monsoon.txt > dist/plain.txt
 dist/ingest < dist/plain.txt > dist/plain.out
 awk '{ printf " %s\t%s  %s \r\n", $1, $2, $3 }' dist/plain.txt | dist/ingest | diff dist/plain.out -
 
+# Nothing is lost without a word: neither a reading that isn't counted, whatever the reason...
+for reading in '1 100 7' '1 900 4001' '1 1800 31000' '1 1800 70000' '1 99999999999 4001' \
+    '1 999999999999 4001' '9 1800 4001'; do
+  printf '1 0 4000\n1 900 4000\n%s\n' "$reading" | dist/ingest | grep -Eq 'ignored|held|refused' ||
+    { echo "dropped in silence: $reading"; exit 1; }
+done
+
+# ...nor an alarm that can't be written.
+status=0
+dist/ingest < hosts/c/monsoon.txt 2> dist/closed.err >&- || status=$?
+[ "$status" = 1 ] && grep -q "can't write" dist/closed.err ||
+  { echo "output was lost, with exit code $status"; exit 1; }
+
 compile test_load
 dist/test_load 1000 120
