@@ -52,3 +52,4 @@
 - Each gap is reported when it ends, in a storm or not. A storm's summary also lists those from its
   start to its close, dry ones included.
 - hosts/c/ingest.c refuses a line that has anything but digits and blanks, or that lacks its newline.
+  It reports each reading that it ignores, apart from a repeat of the newest, and stops if it can't write.

@@ -96,6 +96,9 @@ static void print_update(uint64_t station, const raingauge_Update *update) {
   if (update->verdict == raingauge_Verdict_conflicting) {
     printf("%" PRIu64 " ignored: a second count for the same time\n", station);
   }
+  if (update->verdict == raingauge_Verdict_late) {
+    printf("%" PRIu64 " ignored: older than the newest reading\n", station);
+  }
   if (update->interval.is_some && raingauge_Interval_is_gap(&update->interval.value)) {
     printf("%" PRIu64 " ", station);
     print_gap(&update->interval.value);
@@ -143,7 +146,7 @@ int main(void) {
 
   char *line = NULL;
   size_t capacity = 0;
-  for (long number = 1; getline(&line, &capacity, stdin) >= 0; number++) {
+  for (long number = 1; !ferror(stdout) && getline(&line, &capacity, stdin) >= 0; number++) {
     if (line[0] == '#' || line[0] == '\n') continue;
 
     raingauge_Reading reading;
@@ -173,5 +176,6 @@ int main(void) {
   raingauge_drop_Network(&network);
 
   if (ferror(stdin)) perror("can't read the readings");
-  return ferror(stdin) ? 1 : 0;
+  if (ferror(stdout)) fputs("can't write the output\n", stderr);
+  return ferror(stdin) || ferror(stdout) ? 1 : 0;
 }
