@@ -37,6 +37,13 @@ test "a reading that's out of range is refused" {
   expect network.report(1, 0, 65_535).verdict == :first
 }
 
+// The claims share `latest_time` with the code, so they'd hold for any other limit.
+test "times run to the end of 9999" {
+  var network = two_stations()
+  expect network.report(1, 253_402_300_800, 0) fails :time_out_of_range
+  expect network.report(1, 253_402_300_799, 0).verdict == :first
+}
+
 test "a reading from the future doesn't make the true ones late" {
   var network = two_stations()
   _ = network.report(1, 1000, 5)
