@@ -80,6 +80,7 @@ export fn Network.open_storm(self, id: u64) -> Storm? fails UnknownStation {
 }
 
 // Takes in a reading that arrived at `now`, by the daemon's clock, and returns what it showed.
+// To replay a log, pass the `now` that each reading first came with.
 export fn Network.push(edit self, reading: Reading, now: Int) -> Update fails Refusal {
   // A report that hung the call would stop the daemon as surely as a panic.
   claim terminates
