@@ -1,6 +1,25 @@
 # Notes
 
 ## Open questions about the spec
+The figures are for the settings of hosts/c/ingest.c, unless they say otherwise.
+
+- **Should there be a limit on rain over hours and days?** `max_tips_per_minute` is the only limit, so
+  the longer since a good reading, the more is believed, with no mark but the outage's. A gauge that
+  sends random counts for a day typically reports 2,800 mm, with alarms. A logger that's swapped in a
+  two-day outage, from 4000 to 20000, gives 8,000 mm. A jump from 4000 to 4300 gives 150 mm if the
+  next report is garbled. A second limit would stop the worst of these, but needs a figure.
+- **Should a restart wait for the next reading to confirm it?** Here it doesn't, so one false 0 counts
+  old tips again. In dry weather, 140, 0, 140 gives 70 mm and three alarms, and 4000, 0 and then 4000
+  after seven silent hours gives 2,000 mm. Going back to the old count could undo the restart, but
+  that would lose real rain after some real restarts.
+- **Should a reading that's ignored cast doubt on one that was believed?** Here it doesn't. If an outage
+  ends with a stale count and then the true one for the same time, or if a time is garbled forward in
+  a backlog, the wet hours pass for dry, and the next report puts their rain in a short peak. Marking
+  that next interval as an outage would stop it, but would cost a true alarm when the ignored reading
+  was the wrong one.
+- **Should an outage be marked if the counter had time for a whole lap?** Here it isn't, which matters
+  for small counters. With 8 bits and a 0.2 mm bucket, 60 mm in an outage is given as a sure 8.8 mm,
+  and exactly 51.2 mm as dry. With the mark, no long outage could close such a gauge's storm.
 - **Which peaks are "short-period"?** The spec gives no length, so the caller says. A period
   leaves out all of an outage's rain, unless it sets `counts_outages`. Then it counts that rain
   only while the whole outage lies inside it, so that a brief outage can't hide a day's total.
@@ -28,8 +47,9 @@
 
 ## Other rules
 - Rain is only counted from a station's first reading on.
-- A reading that's older than the newest is ignored. Its tips are already in the newer count, but
-  a backlog that arrives newest first doesn't fill in the outage.
+- A reading that's older than the newest is ignored, even if the newest is held. Its tips are left to
+  a later count, so a backlog that arrives newest first doesn't fill in the outage or raise its alarms.
+  A gauge whose clock is set back is ignored until the clock catches up, or it's removed and added again.
 - Of two counts for one time, the first believable one stands, so a garbled report can be sent again
   intact. The next reading makes up any difference.
 - A reading that's dated too far ahead of the daemon's clock is refused.
@@ -37,7 +57,8 @@
   Otherwise only the tips since 0 are counted, and the stretch is a gap that may miss rain.
 - A count that no believable rain explains is held. If the next reading follows on from it with less
   rain than from the last good one, the counter jumped, and the leap is a gap and not rain.
-- A held or refused reading doesn't end an outage, so a gauge that sends only garbage is silent.
+- A held or refused reading doesn't end an outage, so a gauge that sends only garbage is silent, until
+  one of its counts happens to be believable.
 - A count that believable rain does explain is believed. So a wrong count can pass after a long
   outage, and a whole lap of the counter, or a restart that ends at or above the old count, isn't seen.
 - A counter that reads 0 on both sides of an outage doesn't show that it was dry.
@@ -52,4 +73,5 @@
 - Each gap is reported when it ends, in a storm or not. A storm's summary also lists those from its
   start to its close, dry ones included.
 - hosts/c/ingest.c refuses a line that has anything but digits and blanks, or that lacks its newline.
-  It reports each reading that it ignores, apart from a repeat of the newest, and stops if it can't write.
+  It reports each reading that it ignores, apart from a repeat of the newest, and stops if it can't
+  write.

@@ -26,7 +26,8 @@ pub data Storm {
   gaps: List<Interval>,
   // The counter didn't show a whole dry spell before the start.
   may_have_begun_earlier: Bool,
-  // The reports can't rule out a whole dry spell between two of the tips.
+  // The reports' times leave room for a whole dry spell between two tips. That goes by the times
+  // alone, so a single tip in a long outage is marked too.
   may_be_several: Bool,
 }
 
