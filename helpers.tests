@@ -1,5 +1,6 @@
 import ./gauge { Gauge }
 import ./station { Settings }
+import ./window { Period }
 
 // A 16-bit counter on a 0.2 mm bucket, which reports at least every ten minutes.
 pub const usual_gauge = Gauge {
@@ -12,3 +13,23 @@ pub const usual_gauge = Gauge {
 }
 
 pub const usual_settings = Settings { gauge: usual_gauge, dry_spell: 3600 }
+
+// The settings of hosts/c/ingest.c: a 0.5 mm bucket that reports every 15 minutes.
+pub const monsoon_gauge = Gauge {
+  counter_size: 65_536,
+  rollover_margin: 150,
+  max_tips_per_minute: 10,
+  micrometers_per_tip: 500,
+  max_silence: 1200,
+  max_clock_lead: 60,
+}
+
+pub const monsoon_settings = Settings {
+  gauge: monsoon_gauge,
+  dry_spell: 6 * 3600,
+  periods: [
+    Period { length: 900, thresholds: [15_000] },
+    Period { length: 3600, thresholds: [30_000, 50_000] },
+    Period { length: 86_400, counts_outages: true, thresholds: [100_000] },
+  ],
+}

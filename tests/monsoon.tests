@@ -1,0 +1,62 @@
+// Short runs of readings with the settings of hosts/c/ingest.c, and all that each one brings.
+
+import ../gauge { Gauge }
+import ../helpers { monsoon_gauge, monsoon_settings }
+import ../raingauge { Network, Reading }
+import ../station { Settings, Update }
+import ../window { Stretch }
+
+data Run { network: Network, answers: List<Text> }
+
+// Pushes readings such as "0:00 4000, 3:15 4120" to a fresh station. The first has no answer.
+fn run(readings: Str, gauge: Gauge = monsoon_gauge) -> Run {
+  var network = Network.new(), answers = List<Text>()
+  network.add_station(1, Settings { ..monsoon_settings, gauge })
+  for reading in readings.split(',') {
+    numbers = reading.replace(":", " ").words().filter_map(word => word.to_int())
+    [hours, minutes, counter] = numbers else panic("a reading is H:MM COUNT")
+    time = hours * 3600 + minutes * 60
+    update = network.push(Reading { station: 1, time, counter }, Int.max_value())
+    if update.verdict is not :first { answers.push(describe(update)) }
+  }
+
+  Run { network, answers }
+}
+
+fn describe(update: Update) -> Text {
+  interval = update.interval else return update.verdict.name
+
+  var text = "{span(interval.start, interval.end)} {interval.change.name} {interval.tips}"
+  if interval.is_outage { text.add(" outage") }
+  for alarm in update.crossings {
+    text.add(", {mm(alarm.threshold)} in {alarm.length / 60} min with {depth(alarm.rain)}")
+  }
+
+  if update.closed is some(storm) { text.add(", closes {mm(storm.micrometers)}") }
+  text
+}
+
+// The open storm's total, and its peak for one of the periods.
+fn Run.storm(self, period: Size) -> Text {
+  storm = @network.open_storm(1) else return "none"
+  peak = storm.peaks[period]
+  wettest = peak.wettest.map(rain => depth(rain)) else "unknown"
+  "{mm(storm.micrometers)}, peak {wettest}, {mm(peak.micrometers_left_out)} left out"
+}
+
+fn clock(time: Int) -> Text { "{time / 3600}:{(time / 60 % 60).zero_pad(2)}" }
+fn span(start: Int, end: Int) -> Text { "{clock(start)}-{clock(end)}" }
+fn mm(micrometers: Int) -> Text { "{F64(micrometers) / 1000.0} mm" }
+fn depth(rain: Stretch) -> Text { "{mm(rain.micrometers)} {span(rain.start, rain.end)}" }
+
+test "two storms in a day cross its threshold together, and keep their own peaks" {
+  day = run("0:00 4000, 3:00 4120, 10:00 4120, 13:00 4220, 13:15 4222")
+  expect day.answers == [
+    "0:00-3:00 advanced 120 outage",
+    "3:00-10:00 unchanged 0 outage, closes 60 mm",
+    "10:00-13:00 advanced 100 outage, 100 mm in 1440 min with 110 mm 0:00-13:00",
+    "13:00-13:15 advanced 2",
+  ]
+
+  expect day.storm(period: 2) == "51 mm, peak 51 mm 10:00-13:15, 0 mm left out"
+}
