@@ -33,7 +33,12 @@ pub data Update {
   closed: Storm? = none,
 }
 
-pub type Station { pub readonly counter: Counter, pub readonly cutter: Cutter }
+pub type Station {
+  pub readonly counter: Counter,
+  pub readonly cutter: Cutter,
+  // Every interval that it has counted, in a storm or not. Only proofs keep this.
+  pub readonly history: ProofOnly<List<Interval>> = proof_only([]),
+}
   claim every time: Time {
     if @counter.last is none or @counter.last?.time == time { @cutter.is_at(time) }
   }
@@ -54,6 +59,7 @@ pub fn Station.push(edit self, sample: Sample) -> Update {
 
   (verdict, counted) = @counter.advance(sample)
   interval = counted else return Update { verdict }
+  @history = proof_only(@history + [interval])
   crossings = @cutter.add(interval)
   Update { verdict, interval, crossings, closed: @cutter.close_if_dry() }
 }
@@ -83,6 +89,7 @@ pub spec fn starts_afresh(station: Station, settings: Settings) -> Bool {
     and station.cutter.periods == settings.periods
     and station.cutter.dry_seconds == 0
     and station.cutter.history().is_empty()
+    and station.history.is_empty()
 }
 
 // A station remembers how far its readings have reached, and one that it has had does nothing.
@@ -147,11 +154,14 @@ pub spec fn records_history(before: Cutter, after: Cutter, update: Update) -> Bo
       }
 }
 
-// An update has just the crossings that its own interval makes due.
-pub spec fn raises_alarms(before: Station, update: Update) -> Bool {
-  interval = update.interval else return update.crossings.is_empty()
+// An update has just the crossings that its own interval makes due, going by every interval that
+// the caller was ever given, wherever the storms were cut.
+pub spec fn raises_alarms(before: Station, after: Station, update: Update) -> Bool {
+  interval =
+    update.interval else return update.crossings.is_empty() and after.history == before.history
 
-  announces(update.crossings, before.cutter.periods, before.cutter.history(), interval)
+  after.history == before.history + [interval]
+    and announces(update.crossings, before.cutter.periods, before.history, interval)
 }
 
 // A storm that closes is summed up from its whole history, with the interval that closed it.

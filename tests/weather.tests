@@ -168,7 +168,7 @@ fn model_storms(spans: [Span]) -> List<(Int, Int)> {
   storms
 }
 
-// Returns the rain in the period that ends with the last of a storm's spans.
+// Returns the rain in the period that ends with the last of the spans.
 fn model_rain(spans: [Span], period: Period) -> Stretch? {
   end = (try spans.last()).end
   inside = spans.filter(span => {
@@ -220,7 +220,6 @@ fn expect_model_agrees(world: World) {
   expected = model_storms(world.spans)
   expect answers.storms.size == expected.size
 
-  var crossings = List<Crossing>()
   for index, (from, to) in expected {
     storm = answers.storms[index]
     spans = world.spans[from..to]
@@ -235,10 +234,9 @@ fn expect_model_agrees(world: World) {
     }
 
     expect storm.gaps.map(gap => (Int(gap.start), Int(gap.end))) == gaps
-    crossings.append(model_crossings(spans))
   }
 
-  expect answers.crossings == crossings
+  expect answers.crossings == model_crossings(world.spans)
 }
 
 test "storms, gaps, peaks and crossings agree with a plain model" (seed: u64) {
