@@ -23,8 +23,6 @@ The figures are for the settings of hosts/c/ingest.c, unless they say otherwise.
 - **Which peaks are "short-period"?** The spec gives no length, so the caller says. A period
   leaves out all of an outage's rain, unless it sets `counts_outages`. Then it counts that rain
   only while the whole outage lies inside it, so that a brief outage can't hide a day's total.
-- **Does a sliding period reach back into the storm before?** Here it doesn't. Two storms in one
-  day each have their own 24-hour peak, and don't cross a threshold together.
 - **Is a threshold announced once for each storm?** Here it's announced each time that the period's
   total rises to it from below, since a monsoon storm can last for days and have several bursts.
 - **What if the counter could have either rolled over or restarted?** The counter can't settle that,
@@ -42,7 +40,8 @@ The figures are for the settings of hosts/c/ingest.c, unless they say otherwise.
    - A restart from within it is taken for a sure rollover, if the rate allows one. That invents up
      to `rollover_margin` tips, which can start a storm and raise alarms, and nothing marks them.
    - A rollover from further down loses the tips up to the top, and is marked as a gap.
-6. A threshold crossing is announced by the very report that shows it.
+6. A threshold is announced by the very report that takes a period's rain up to it, wherever the storms
+   are cut.
 7. No report, however garbled, brings down the daemon or disturbs another station.
 
 ## Other rules
@@ -67,6 +66,8 @@ The figures are for the settings of hosts/c/ingest.c, unless they say otherwise.
 - Only a reading closes a storm, and never the clock, so a dead station's storm stays open until the
   station reports or is removed.
 - An outage's rain all goes to one storm: the open one, or a new one that starts with the outage.
+- Alarms go by all the station's rain that a period may count, whichever storm it fell in. Peaks and
+  totals are each storm's own, so an alarm can give more rain than any peak does.
 - One tip is enough to make a storm.
 - A storm `may_be_several` if one interval with rain, or two with no rain between them, span more than
   the dry spell. That goes by the times alone, so even a single tip in a long outage is marked.

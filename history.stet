@@ -1,4 +1,5 @@
-// Says what a storm's answers should be, given its history: its intervals, oldest first.
+// Says what a storm's summary or a station's alarms should be, given its history: its intervals,
+// oldest first.
 //
 // Only claims use this module. It's slow and plain, and has to stay apart from the code that it
 // judges, or one slip would change both.

@@ -1,5 +1,7 @@
-// Puts one station's readings through its counter, and the rain that they show into its storms.
+// Puts one station's readings through its counter, and the rain that they show into its alarms
+// and its storms.
 
+import ./alarms { Alarms }
 import ./counter { Counter, Verdict, takes_in_once }
 import ./gauge { BadGauge, Gauge, Interval, Sample, Time }
 import ./history { announces, sums_up }
@@ -36,11 +38,12 @@ pub data Update {
 pub type Station {
   pub readonly counter: Counter,
   pub readonly cutter: Cutter,
-  // Every interval that it has counted, in a storm or not. Only proofs keep this.
-  pub readonly history: ProofOnly<List<Interval>> = proof_only([]),
+  pub readonly alarms: Alarms,
 }
   claim every time: Time {
-    if @counter.last is none or @counter.last?.time == time { @cutter.is_at(time) }
+    if @counter.last is none or @counter.last?.time == time {
+      @cutter.is_at(time) and @alarms.is_at(time)
+    }
   }
 
 pub fn Station.new(settings: Settings) -> Station fails BadStation {
@@ -51,7 +54,7 @@ pub fn Station.new(settings: Settings) -> Station fails BadStation {
   }
 
   cutter = Cutter.new(settings.dry_spell, settings.periods)
-  Station { counter: Counter.new(settings.gauge), cutter }
+  Station { counter: Counter.new(settings.gauge), cutter, alarms: Alarms.new(settings.periods) }
 }
 
 pub fn Station.push(edit self, sample: Sample) -> Update {
@@ -59,8 +62,8 @@ pub fn Station.push(edit self, sample: Sample) -> Update {
 
   (verdict, counted) = @counter.advance(sample)
   interval = counted else return Update { verdict }
-  @history = proof_only(@history + [interval])
-  crossings = @cutter.add(interval)
+  crossings = @alarms.add(interval)
+  @cutter.add(interval)
   Update { verdict, interval, crossings, closed: @cutter.close_if_dry() }
 }
 
@@ -89,7 +92,8 @@ pub spec fn starts_afresh(station: Station, settings: Settings) -> Bool {
     and station.cutter.periods == settings.periods
     and station.cutter.dry_seconds == 0
     and station.cutter.history().is_empty()
-    and station.history.is_empty()
+    and station.alarms.periods() == settings.periods.filter(period => period.thresholds.size > 0)
+    and station.alarms.history.is_empty()
 }
 
 // A station remembers how far its readings have reached, and one that it has had does nothing.
@@ -156,12 +160,12 @@ pub spec fn records_history(before: Cutter, after: Cutter, update: Update) -> Bo
 
 // An update has just the crossings that its own interval makes due, going by every interval that
 // the caller was ever given, wherever the storms were cut.
-pub spec fn raises_alarms(before: Station, after: Station, update: Update) -> Bool {
-  interval =
-    update.interval else return update.crossings.is_empty() and after.history == before.history
+pub spec fn raises_alarms(before: Alarms, after: Alarms, update: Update) -> Bool {
+  interval = update.interval else return update.crossings.is_empty() and identical(after, before)
 
-  after.history == before.history + [interval]
-    and announces(update.crossings, before.cutter.periods, before.history, interval)
+  after.periods() == before.periods()
+    and after.history == before.history + [interval]
+    and announces(update.crossings, before.periods(), before.history, interval)
 }
 
 // A storm that closes is summed up from its whole history, with the interval that closed it.

@@ -1,8 +1,8 @@
 // Divides one station's rain into storms at its long dry spells.
 
 import ./gauge { Interval, Time, most_micrometers_per_second }
-import ./history { announces, has_room_for_dry_spell, sums_up }
-import ./window { Crossing, Peak, Period, Window }
+import ./history { has_room_for_dry_spell, sums_up }
+import ./window { Peak, Period, Window }
 
 pub type Ending =
   | still_open
@@ -61,7 +61,7 @@ spec fn OpenStorm.is_up_to_date(self) -> Bool {
     and @gaps == @history.filter(interval => interval.is_gap())
 }
 
-fn OpenStorm.add(edit self, interval: Interval, dry_spell: Int) -> List<Crossing> {
+fn OpenStorm.add(edit self, interval: Interval, dry_spell: Int) {
   proved require interval.is_sound() and @is_at(interval.start)
   claim @is_at(interval.end) and @start == old @start
   claim @tips == old @tips + interval.tips
@@ -73,7 +73,6 @@ fn OpenStorm.add(edit self, interval: Interval, dry_spell: Int) -> List<Crossing
     == (old @may_be_several
       or (interval.tips > 0 and interval.end - (old @last_rain).start > dry_spell))
   claim @history == old @history + [interval] and @periods() == (old self).periods()
-  claim announces(result, @periods(), old @history, interval)
 
   spec periods = @periods()
   spec past = old @history
@@ -87,7 +86,6 @@ fn OpenStorm.add(edit self, interval: Interval, dry_spell: Int) -> List<Crossing
     @micrometers += interval.micrometers
   }
 
-  var crossings = List<Crossing>()
   for at, edit window in @windows {
     invariant every i, each_window in @windows {
       each_window.is_at(if i < at { interval.end } else { interval.start })
@@ -95,12 +93,9 @@ fn OpenStorm.add(edit self, interval: Interval, dry_spell: Int) -> List<Crossing
         and each_window.period == periods[i]
     }
 
-    invariant announces(crossings, periods[..at], past, interval)
-
-    crossings.append(window.add(interval))
+    // These windows only find the storm's peaks. Alarms go by all of the station's rain.
+    _ = window.add(interval)
   }
-
-  crossings
 }
 
 pub type Cutter {
@@ -158,13 +153,12 @@ pub spec fn Cutter.marks(self, summary: Storm?, history: [Interval]) -> Bool {
 
 pub fn Cutter.new(dry_spell: Int, periods: [Period]) -> Cutter { Cutter { dry_spell, periods } }
 
-// Takes in the interval that follows the last one, and returns the thresholds that it crosses.
-pub fn Cutter.add(edit self, interval: Interval) -> List<Crossing> {
+// Takes in the interval that follows the last one.
+pub fn Cutter.add(edit self, interval: Interval) {
   proved require interval.is_sound() and @is_at(interval.start)
   claim @is_at(interval.end) and @dry_spell == old @dry_spell
   claim @periods == old @periods and @history() == (old self).history_with(interval)
   claim @history().is_empty() or @has_unsure_start() == (old self).has_unsure_start()
-  claim announces(result, @periods, (old self).history(), interval)
   claim @open_tips() == (old self).open_tips() + interval.tips
   claim @dry_seconds
     == if interval.change is :unchanged {
@@ -186,7 +180,7 @@ pub fn Cutter.add(edit self, interval: Interval) -> List<Crossing> {
     }
   }
 
-  edit storm = @open else return []
+  edit storm = @open else return
   storm.add(interval, @dry_spell)
 }
 

@@ -1,4 +1,4 @@
-// Slides a period along a storm, and finds where it's wettest.
+// Slides a period along a storm or a station's whole record, and finds where it's wettest.
 //
 // Nobody knows when the tips between two readings fell, so a period counts them only while both
 // readings lie inside it. Nothing is spread or estimated, and so every depth is one that really

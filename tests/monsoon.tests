@@ -60,3 +60,15 @@ test "two storms in a day cross its threshold together, and keep their own peaks
 
   expect day.storm(period: 2) == "51 mm, peak 51 mm 10:00-13:15, 0 mm left out"
 }
+
+test "an earlier storm's rain counts only while it's inside the period" {
+  expect run("0:00 4000, 3:00 4120, 21:00 4120, 24:00 4220").answers.last()
+    == "21:00-24:00 advanced 100 outage, 100 mm in 1440 min with 110 mm 0:00-24:00"
+  expect run("0:00 4000, 3:00 4120, 21:00 4120, 24:01 4220").answers.last()
+    == "21:00-24:01 advanced 100 outage"
+}
+
+test "a second storm doesn't announce a threshold that the day is still above" {
+  expect run("0:00 4000, 3:00 4200, 10:00 4200, 13:00 4400").answers.last()
+    == "10:00-13:00 advanced 200 outage"
+}
