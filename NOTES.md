@@ -17,18 +17,6 @@ The figures are for the settings of hosts/c/ingest.c, unless they say otherwise.
   a backlog, the wet hours pass for dry, and the next report puts their rain in a short peak. Marking
   that next interval as an outage would stop it, but would cost a true alarm when the ignored reading
   was the wrong one.
-- **Should an outage be marked if the counter had time for a whole lap?** Here it isn't, which matters
-  for small counters. With 8 bits and a 0.2 mm bucket, 60 mm in an outage is given as a sure 8.8 mm,
-  and exactly 51.2 mm as dry. With the mark, no long outage could close such a gauge's storm.
-- **Which peaks are "short-period"?** The spec gives no length, so the caller says. A period
-  leaves out all of an outage's rain, unless it sets `counts_outages`. Then it counts that rain
-  only while the whole outage lies inside it, so that a brief outage can't hide a day's total.
-- **Is a threshold announced once for each storm?** Here it's announced each time that the period's
-  total rises to it from below, since a monsoon storm can last for days and have several bursts.
-- **What if the counter could have either rolled over or restarted?** The counter can't settle that,
-  so `rollover_margin` does. From within that many tips of the top it's a rollover, with no mark, so a
-  restart there can raise a false alarm (rule 5). From further down, only the tips that fell in both
-  cases are counted, and the stretch is marked. Should a rollover that ends a dry spell be marked too?
 
 ## Rules that must always hold
 1. Every accepted tip counts in exactly one storm.
@@ -52,8 +40,11 @@ The figures are for the settings of hosts/c/ingest.c, unless they say otherwise.
 - Of two counts for one time, the first believable one stands, so a garbled report can be sent again
   intact. The next reading makes up any difference.
 - A reading that's dated too far ahead of the daemon's clock is refused.
-- A fall is a rollover if the counter was within `rollover_margin` of its top and the rate allows it.
+- The margin decides between a rollover and a restart. A fall is a rollover if the counter was within
+  `rollover_margin` of its top and the rate allows it, and isn't marked, even if it ends a dry spell.
   Otherwise only the tips since 0 are counted, and the stretch is a gap that may miss rain.
+- An outage isn't marked just because the counter had time for a whole lap. With 8 bits and a 0.2 mm
+  bucket, 60 mm in an outage is given as a sure 8.8 mm, and exactly 51.2 mm as dry.
 - A count that no believable rain explains is held. If the next reading follows on from it with less
   rain than from the last good one, the counter jumped, and the leap is a gap and not rain.
 - A held or refused reading doesn't end an outage, so a gauge that sends only garbage is silent, until
@@ -62,6 +53,9 @@ The figures are for the settings of hosts/c/ingest.c, unless they say otherwise.
   outage, and a whole lap of the counter, or a restart that ends at or above the old count, isn't seen.
 - A counter that reads 0 on both sides of an outage doesn't show that it was dry.
 - Any gap that may miss rain starts the dry spell again.
+- The caller says which periods are short. A period leaves out all of an outage's rain, unless it sets
+  `counts_outages`. Then it counts that rain only while the whole outage lies inside it.
+- A threshold is announced each time that the period's total rises to it from below.
 - Tips since a restart count toward short periods, as long as no report was missed.
 - Only a reading closes a storm, and never the clock, so a dead station's storm stays open until the
   station reports or is removed.
