@@ -72,3 +72,8 @@ test "a second storm doesn't announce a threshold that the day is still above" {
   expect run("0:00 4000, 3:00 4200, 10:00 4200, 13:00 4400").answers.last()
     == "10:00-13:00 advanced 200 outage"
 }
+
+test "a logger that's swapped in a two-day outage is a jump" {
+  expect run("0:00 4000, 48:00 20000, 48:15 20002").answers
+    == ["held", "0:00-48:15 jumped 2 outage"]
+}
