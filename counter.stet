@@ -129,7 +129,10 @@ spec fn tips_forward(gauge: ValidGauge, from: Sample, to: Sample) -> Int {
 }
 
 spec fn is_believable(gauge: ValidGauge, tips: Int, seconds: Int) -> Bool {
+  spec days_begun = (seconds + 86_399) / 86_400
+
   (tips - 1) * 60 <= gauge.max_tips_per_minute * seconds
+    and (gauge.max_tips_per_day == 0 or tips <= gauge.max_tips_per_day * days_begun)
 }
 
 // Whether an interval says no more than its two samples show.

@@ -26,6 +26,9 @@ pub data Gauge {
   max_silence: Int,
   // How many seconds the gauge's clock may be ahead of the daemon's. At least 0.
   max_clock_lead: Int,
+  // More tips than this for each day, or part of a day, between two readings aren't believed.
+  // At least 0, and 0 means no limit.
+  max_tips_per_day: Int = 0,
 }
 
 // The field of a Gauge that's out of range.

@@ -22,6 +22,7 @@ pub const monsoon_gauge = Gauge {
   micrometers_per_tip: 500,
   max_silence: 1200,
   max_clock_lead: 60,
+  max_tips_per_day: 2000,
 }
 
 pub const monsoon_settings = Settings {

@@ -77,6 +77,7 @@ pub spec fn is_allowed(settings: Settings) -> Bool {
     and 1 <= gauge.micrometers_per_tip <= 100_000
     and gauge.max_silence >= 1
     and gauge.max_clock_lead >= 0
+    and gauge.max_tips_per_day >= 0
     and settings.dry_spell >= 1
     and every period in settings.periods {
       period.length >= 1 and every threshold in period.thresholds { threshold >= 1 }
