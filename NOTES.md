@@ -3,11 +3,6 @@
 ## Open questions about the spec
 The figures are for the settings of hosts/c/ingest.c, unless they say otherwise.
 
-- **Should there be a limit on rain over hours and days?** `max_tips_per_minute` is the only limit, so
-  the longer since a good reading, the more is believed, with no mark but the outage's. A gauge that
-  sends random counts for a day typically reports 2,800 mm, with alarms. A logger that's swapped in a
-  two-day outage, from 4000 to 20000, gives 8,000 mm. A jump from 4000 to 4300 gives 150 mm if the
-  next report is garbled. A second limit would stop the worst of these, but needs a figure.
 - **Should a restart wait for the next reading to confirm it?** Here it doesn't, so one false 0 counts
   old tips again. In dry weather, 140, 0, 140 gives 70 mm and three alarms, and 4000, 0 and then 4000
   after seven silent hours gives 2,000 mm. Going back to the old count could undo the restart, but
@@ -40,9 +35,11 @@ The figures are for the settings of hosts/c/ingest.c, unless they say otherwise.
 - Of two counts for one time, the first believable one stands, so a garbled report can be sent again
   intact. The next reading makes up any difference.
 - A reading that's dated too far ahead of the daemon's clock is refused.
+- Rain is believable only if both `max_tips_per_minute` and `max_tips_per_day` allow it. The second is
+  for each day, or part of a day, between two readings, and 0 means no limit.
 - The margin decides between a rollover and a restart. A fall is a rollover if the counter was within
-  `rollover_margin` of its top and the rate allows it, and isn't marked, even if it ends a dry spell.
-  Otherwise only the tips since 0 are counted, and the stretch is a gap that may miss rain.
+  `rollover_margin` of its top and that much rain is believable. It isn't marked, even if it ends a dry
+  spell. Otherwise only the tips since 0 are counted, and the stretch is a gap that may miss rain.
 - An outage isn't marked just because the counter had time for a whole lap. With 8 bits and a 0.2 mm
   bucket, 60 mm in an outage is given as a sure 8.8 mm, and exactly 51.2 mm as dry.
 - A count that no believable rain explains is held. If the next reading follows on from it with less

@@ -39,6 +39,7 @@ pub type BadGauge =
   | micrometers_per_tip
   | max_silence
   | max_clock_lead
+  | max_tips_per_day
 
 pub fn Gauge.problem(self) -> BadGauge? {
   if @counter_size < 2 { return :counter_size }
@@ -47,6 +48,7 @@ pub fn Gauge.problem(self) -> BadGauge? {
   if not 1 <= @micrometers_per_tip <= deepest_tip { return :micrometers_per_tip }
   if @max_silence < 1 { return :max_silence }
   if @max_clock_lead < 0 { return :max_clock_lead }
+  if @max_tips_per_day < 0 { return :max_tips_per_day }
   none
 }
 
@@ -125,16 +127,26 @@ pub fn interval_between(gauge: ValidGauge, from: Sample, to: Sample) -> Interval
     interval.is_sound() and interval.start == from.time and interval.end == to.time
   }
 
-  seconds = to.time - from.time
   is_outage = gauge.is_outage(from, to)
-
-  // A bucket that was nearly full tips at once, which allows one more than the rate does.
-  most_tips = gauge.max_tips_per_minute * seconds / 60 + 1
+  most_tips = most_tips_in(gauge, to.time - from.time)
   (change, tips) = explain(gauge, from.counter, to.counter, most_tips, is_outage)
   if tips > most_tips { return none }
 
   micrometers = tips * gauge.micrometers_per_tip
   Interval { start: from.time, end: to.time, change, is_outage, tips, micrometers }
+}
+
+// Returns the most tips that both of the gauge's limits allow between two readings.
+fn most_tips_in(gauge: ValidGauge, seconds: Int) -> Int {
+  require 0 < seconds <= latest_time
+
+  // A bucket that was nearly full tips at once, which allows one more than the rate does.
+  by_minute = gauge.max_tips_per_minute * seconds / 60 + 1
+  if gauge.max_tips_per_day == 0 { return by_minute }
+
+  // A product that's beyond 64 bits is certainly the larger limit.
+  by_day = gauge.max_tips_per_day.checked_mul(seconds.ceil_div(86_400)) else return by_minute
+  min(by_minute, by_day)
 }
 
 fn explain(

@@ -52,4 +52,5 @@ test "each field of a gauge is checked" {
     == :micrometers_per_tip
   expect Gauge { ..usual_gauge, max_silence: 0 }.problem() == :max_silence
   expect Gauge { ..usual_gauge, max_clock_lead: -1 }.problem() == :max_clock_lead
+  expect Gauge { ..usual_gauge, max_tips_per_day: -1 }.problem() == :max_tips_per_day
 }

@@ -109,6 +109,7 @@ test "the heaviest rain over the longest time still adds up" {
     micrometers_per_tip: 100_000,
     max_silence: Int.max_value(),
     max_clock_lead: Int.max_value(),
+    max_tips_per_day: each(0, Int.max_value()),
   }
 
   periods: List<Period> = [Period { length: Int.max_value() }]

@@ -16,6 +16,10 @@ compile ingest
 dist/ingest < hosts/c/monsoon.txt > dist/monsoon.out
 diff hosts/c/monsoon.expected dist/monsoon.out
 
+# A day's limit is 2000 tips.
+printf '1 0 4000\n1 86400 6000\n' | dist/ingest | grep -q '^1 gap: 1000.0 mm'
+[ "$(printf '1 0 4000\n1 86400 6001\n' | dist/ingest)" = '1 held: no rain explains the count' ]
+
 # A damaged line that follows a good one is refused, and nothing else comes of it.
 expect_refused() {
   printf '1 1721001600 4000\n%b' "$1" | dist/ingest > dist/damaged.out

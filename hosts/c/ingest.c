@@ -24,7 +24,8 @@ static raingauge_Period periods[] = {
 // A 0.5 mm bucket with a 16-bit counter, which reports every 15 minutes.
 static const raingauge_Settings settings = {
   .gauge = {.counter_size = 65536, .rollover_margin = 150, .max_tips_per_minute = 10,
-            .micrometers_per_tip = 500, .max_silence = 20 * MINUTE, .max_clock_lead = MINUTE},
+            .micrometers_per_tip = 500, .max_silence = 20 * MINUTE, .max_clock_lead = MINUTE,
+            .max_tips_per_day = 2000},
   .dry_spell = 6 * HOUR,
   .periods = {.data = periods, .size = 3},
 };

@@ -102,6 +102,12 @@ static void test_bad_input(void) {
   EXPECT(added.failed.kind == raingauge_BadStation_gauge);
   EXPECT(added.failed.gauge == raingauge_BadGauge_counter_size);
 
+  raingauge_Settings negative = settings;
+  negative.gauge.max_tips_per_day = -1;
+  added = raingauge_Network_add_station(&network, 8, &negative);
+  EXPECT(added.kind == raingauge_NothingOrBadStation_failed);
+  EXPECT(added.failed.gauge == raingauge_BadGauge_max_tips_per_day);
+
   raingauge_Reading garbled = {.station = STATION, .time = INT64_MIN, .counter = INT64_MAX};
   raingauge_UpdateOrRefusal result = raingauge_Network_push(&network, &garbled, INT64_MIN);
   EXPECT(result.kind == raingauge_UpdateOrRefusal_failed);
