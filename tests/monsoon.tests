@@ -2,7 +2,7 @@
 
 import ../gauge { Gauge }
 import ../helpers { monsoon_gauge, monsoon_settings }
-import ../raingauge { Network, Reading }
+import ../raingauge { Network, Reading, Silence }
 import ../station { Settings, Update }
 import ../window { Stretch }
 
@@ -99,4 +99,11 @@ test "the daily limit applies to a rollover, a restart and the tips since a jump
   expect run("0:00 65500, 48:00 3965").answers == ["0:00-48:00 restarted 3965 outage"]
   expect run("0:00 9000, 48:00 4001").answers == ["held"]
   expect run("0:00 4000, 0:15 20000, 24:15 22001").answers == ["held", "held"]
+}
+
+test "after three held readings, nothing more is counted from the last good one" {
+  garbage = "0:00 4000, 0:15 31000, 0:30 52000, 0:45 17000, 1:00 4500"
+  expect run(garbage).network.silent_stations(3600) == [Silence { station: 1, since: 0 }]
+  expect run("{garbage}, 1:15 4504, 1:30 4510").answers
+    == ["held", "held", "held", "held", "0:00-1:15 jumped 4 outage", "1:15-1:30 advanced 6"]
 }
