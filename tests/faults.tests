@@ -1,0 +1,55 @@
+// Draws each kind of fault that could pass for a downpour, and compares the answers with what fell.
+
+import random
+import ../helpers { monsoon_settings }
+import ../raingauge { Network, Reading, Silence }
+import ../station { Update }
+
+fn station_at(counter: Int) -> Network {
+  var network = Network.new()
+  network.add_station(1, monsoon_settings)
+  _ = network.report(0, counter)
+  network
+}
+
+fn Network.report(edit self, time: Int, counter: Int) -> Update {
+  @push(Reading { station: 1, time, counter }, time)
+}
+
+// Returns a count that's more than a day's rain past the one before it.
+fn count_far_past(edit rng: random.Rng, before: Int) -> Int {
+  (before + 2001 + rng.below(65_536 - 2001)) % 65_536
+}
+
+test "a gauge that sends garbage stays silent until two of its counts agree" (seed: u64) {
+  var rng = random.new(seed), network = station_at(4000), time = 0, count = 4000
+  for sent in 0..3 + rng.below(100) {
+    time += 900 * (1 + rng.below(4))
+
+    // The first three are plainly garbage. The rest may be anything that doesn't follow on.
+    count = if sent < 3 {
+      60_000 - 15_000 * sent - rng.below(10_000)
+    } else {
+      count_far_past(edit rng, count)
+    }
+
+    expect network.report(time, count).verdict == :held
+
+    // No other kind of reading makes the next one believable.
+    match rng.below(5) {
+      0 => expect network.report(time, count).verdict == :repeated
+      1 => expect network.report(time - 1, 4000 + rng.below(9)).verdict == :late
+      2 => expect network.report(time, count + 65_536) fails :counter_out_of_range
+      3 if sent >= 2 => expect network.report(time, 4000 + rng.below(9)).interval is none
+      else => {}
+    }
+  }
+
+  expect network.silent_stations(time) == [Silence { station: 1, since: 0 }]
+  expect network.open_storm(1) is none
+
+  tips = rng.below(151)
+  recovery = network.report(time + 900, (count + tips) % 65_536)
+  expect recovery.crossings.is_empty()
+  expect recovery.interval is some(jump) and jump.tips == tips and jump.may_miss_rain()
+}
