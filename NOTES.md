@@ -26,6 +26,8 @@ The figures are for the settings of hosts/c/ingest.c, unless they say otherwise.
 6. A threshold is announced by the very report that takes a period's rain up to it, wherever the storms
    are cut.
 7. No report, however garbled, brings down the daemon or disturbs another station.
+8. Wherever the daily limit or a row of held readings leaves tips uncounted, the interval is marked as
+   possibly missing rain. That goes for tips on either side of a rollover too.
 
 ## Other rules
 - Rain is only counted from a station's first reading on.
@@ -44,8 +46,12 @@ The figures are for the settings of hosts/c/ingest.c, unless they say otherwise.
   bucket, 60 mm in an outage is given as a sure 8.8 mm, and exactly 51.2 mm as dry.
 - A count that no believable rain explains is held. If the next reading follows on from it with less
   rain than from the last good one, the counter jumped, and the leap is a gap and not rain.
+- Once three readings in a row have been held, nothing more is counted from the last good one, not even
+  an intact copy of the third. Each newer reading is held until one follows on from the held one before
+  it, and that's a jump. A reading that's repeated, ignored or refused neither adds to the row nor
+  breaks it. A reading "follows on" if believable rain explains it with no restart, as 0 does from 0.
 - A held or refused reading doesn't end an outage, so a gauge that sends only garbage is silent, until
-  one of its counts happens to be believable.
+  one of its counts is believed.
 - A count that believable rain does explain is believed. So a wrong count can pass after a long
   outage, and a whole lap of the counter, or a restart that ends at or above the old count, isn't seen.
 - A counter that reads 0 on both sides of an outage doesn't show that it was dry.

@@ -1,6 +1,10 @@
 // Follows one gauge's counter, and turns its readings into intervals that never overlap.
 
-import ./gauge { Interval, Sample, Time, ValidGauge, interval_between }
+import ./gauge { Interval, Sample, Time, ValidGauge, following_on, interval_between }
+
+// Once this many readings in a row have been held, nothing more is counted from the last good one.
+// The older that grows, the more rain it allows, so some garbage would pass in the end.
+const longest_row = 3
 
 // What became of a reading. Only one that's `counted` can add rain.
 pub type Verdict =
@@ -14,7 +18,8 @@ pub type Verdict =
   | conflicting
   // It's older than the newest reading, even a held one. Its tips are left to a later count.
   | late
-  // No believable rain explains it. The next reading shows whether it was garbled or a jump.
+  // No believable rain explains it. The next reading shows whether it was garbled or a jump. After
+  // three in a row, each newer reading is held until one follows on from the held one before it.
   | held
 
 pub type Counter {
@@ -23,13 +28,16 @@ pub type Counter {
   pub readonly last: Sample? = none,
   // A held reading that's newer than `last`.
   pub readonly suspect: Sample? = none,
+  // How many readings have been held since `last`, up to `longest_row`.
+  pub readonly held_in_a_row: Int = 0,
 }
+  claim 0 <= @held_in_a_row <= longest_row and (@held_in_a_row == 0) == (@suspect is none)
   claim if @last is some(last) { last.counter < @gauge.counter_size }
   claim if @suspect is some(suspect) {
-    0 < suspect.counter < @gauge.counter_size
+    suspect.counter < @gauge.counter_size
       and @last is some(last)
       and last.time < suspect.time
-      and tips_shown(@gauge, last, suspect) is none
+      and @tips_from_last(suspect) is none
   }
 
 pub fn Counter.new(gauge: ValidGauge) -> Counter { Counter { gauge } }
@@ -39,13 +47,16 @@ pub spec fn Counter.has_reached(self, time: Int) -> Bool {
   (@last is some(last) and time <= last.time) or (@suspect is some(held) and time <= held.time)
 }
 
+// The tips that a sample shows since the last good one, unless three in a row have been held.
+spec fn Counter.tips_from_last(self, sample: Sample) -> Int? {
+  if @held_in_a_row >= 3 { none } else { tips_shown(@gauge, try @last, sample) }
+}
+
 // Whether a sample can still tell the counter something. A count that wasn't believed leaves its
 // time open for one that is.
 pub spec fn Counter.is_news(self, sample: Sample) -> Bool {
   not @has_reached(sample.time)
-    or (@suspect?.time == sample.time
-      and @last is some(last)
-      and tips_shown(@gauge, last, sample) is not none)
+    or (@suspect?.time == sample.time and @tips_from_last(sample) is not none)
 }
 
 // A sample that has come in is never news again, and only news changes anything.
@@ -75,11 +86,12 @@ pub fn Counter.advance(edit self, sample: Sample) -> (Verdict, Interval?) {
   claim (result.0 is :counted) == (result.1 is not none)
   claim if result.1 is none and old @last is not none { @last == old @last }
   claim if result.1 is some(interval) {
-    old @last is some(last) and @last == sample and is_faithful(@gauge, last, sample, interval)
+    @last == sample and is_faithful(old self, sample, interval)
   }
 
   claim counts_in_full(old self, sample, result.1)
   claim settles_doubt(old self, sample, result.1)
+  claim shuts_out_garbage(old self, sample, result.1)
   claim keeps_its_place(old self, sample, self, result.0)
 
   last = @last else {
@@ -93,32 +105,38 @@ pub fn Counter.advance(edit self, sample: Sample) -> (Verdict, Interval?) {
   if sample.time == last.time { return (:conflicting, none) }
 
   // The sample may share its time with the suspect, as when a garbled report is sent again intact.
-  interval = least_rain(@gauge, last, @suspect, sample) else {
+  trusts_last = @held_in_a_row < longest_row
+  direct = if trusts_last { interval_between(@gauge, last, sample) } else { none }
+  interval = least_rain(direct, jump(@gauge, last, @suspect, sample)) else {
     if sample.time == newest.time { return (:conflicting, none) }
     @suspect = sample
+    if trusts_last { @held_in_a_row += 1 }
     return (:held, none)
   }
 
-  (@last, @suspect) = (sample, none)
+  (@last, @suspect, @held_in_a_row) = (sample, none, 0)
   (:counted, interval)
 }
 
 // A sample may follow on from the last good one, if the suspect was garbled, or from the suspect,
 // if the counter jumped. Given time, any jump looks like rain, so the smaller count is the one to
 // trust.
-fn least_rain(gauge: ValidGauge, last: Sample, suspect: Sample?, sample: Sample) -> Interval? {
+fn least_rain(direct: Interval?, jumped: Interval?) -> Interval? {
+  leap = jumped else return direct
+  if direct is some(interval) and interval.tips <= leap.tips { direct } else { leap }
+}
+
+// Returns the interval since the last good sample, if the counter could have jumped to the suspect.
+fn jump(gauge: ValidGauge, last: Sample, suspect: Sample?, sample: Sample) -> Interval? {
   proved require last.time < sample.time and max(last.counter, sample.counter) < gauge.counter_size
   proved require if suspect is some(held) {
     held.time <= sample.time and held.counter < gauge.counter_size
   }
 
-  direct = interval_between(gauge, last, sample)
-  leap = suspect else return direct
-  if leap.time == sample.time { return direct }
-  onward = interval_between(gauge, leap, sample) else return direct
-  if onward.may_miss_rain() { return direct }
-  if direct is some(interval) and interval.tips <= onward.tips { return direct }
+  leap = try suspect
+  if leap.time == sample.time { return none }
 
+  onward = try following_on(gauge, leap, sample)
   is_outage = gauge.is_outage(last, sample)
   Interval { ..onward, start: last.time, change: :jumped, is_outage }
 }
@@ -136,9 +154,14 @@ spec fn is_believable(gauge: ValidGauge, tips: Int, seconds: Int) -> Bool {
 }
 
 // Whether an interval says no more than its two samples show.
-pub spec fn is_faithful(gauge: ValidGauge, from: Sample, to: Sample, interval: Interval) -> Bool {
+pub spec fn is_faithful(before: Counter, to: Sample, interval: Interval) -> Bool {
+  from = before.last else return false
+  spec gauge = before.gauge
   spec seconds = to.time - from.time
   spec is_near_top = gauge.counter_size - from.counter <= gauge.rollover_margin
+
+  // After three held readings the old count shows nothing, and `shuts_out_garbage` applies.
+  spec is_lost = before.held_in_a_row >= 3
 
   // A counter that's at 0 after an outage shows nothing.
   spec is_shown_dry = to.counter == from.counter and (to.counter > 0 or not interval.is_outage)
@@ -154,21 +177,22 @@ pub spec fn is_faithful(gauge: ValidGauge, from: Sample, to: Sample, interval: I
     // A fall from far below the top is never taken for a rollover.
     and (from.counter <= to.counter
       or is_near_top
+      or is_lost
       or (interval.may_miss_rain() and interval.tips <= to.counter))
     // Even if the counter restarted unseen, no more than the margin is invented.
     and interval.tips <= to.counter + gauge.rollover_margin
-    and (interval.change is :unchanged) == is_shown_dry
+    and (interval.change is :unchanged) == (is_shown_dry and not is_lost)
 }
 
 // Believable rain is counted in full, across a rollover too, and even if a garbled copy of its
-// report came first. Only a held reading from another time can be in the way.
+// report came first. Only a held reading from another time, or three in a row, can be in the way.
 pub spec fn counts_in_full(before: Counter, sample: Sample, counted: Interval?) -> Bool {
   last = before.last else return true
   spec gauge = before.gauge
   spec tips = tips_forward(gauge, last, sample)
   spec is_near_top = gauge.counter_size - last.counter <= gauge.rollover_margin
   spec is_next = last.time < sample.time and (before.suspect?.time else sample.time) == sample.time
-  spec is_in_reach = last.counter <= sample.counter or is_near_top
+  spec is_in_reach = (last.counter <= sample.counter or is_near_top) and before.held_in_a_row < 3
 
   if is_next and is_in_reach and is_believable(gauge, tips, sample.time - last.time) {
     counted?.tips == tips
@@ -197,7 +221,7 @@ pub spec fn settles_doubt(before: Counter, sample: Sample, counted: Interval?) -
   if not before.is_news(sample) { return counted is none }
 
   spec gauge = before.gauge
-  spec direct = tips_shown(gauge, last, sample)
+  spec direct = before.tips_from_last(sample)
 
   // A leap is never rain, even if it could pass for a restart or a long outage's downpour.
   if before.suspect is some(held) and held.time < sample.time and runs_on(gauge, held, sample) {
@@ -219,6 +243,18 @@ pub spec fn settles_doubt(before: Counter, sample: Sample, counted: Interval?) -
   }
 }
 
+// After three held readings, only one that agrees with the last of them brings any rain. That's
+// just the tips between the two, however old the last good reading is, and it's marked.
+pub spec fn shuts_out_garbage(before: Counter, sample: Sample, counted: Interval?) -> Bool {
+  if before.held_in_a_row >= 3 and counted is some(interval) {
+    before.suspect is some(held)
+      and held.time < sample.time
+      and runs_on(before.gauge, held, sample)
+      and interval.tips == tips_forward(before.gauge, held, sample)
+      and interval.may_miss_rain()
+  }
+}
+
 // The verdict says what became of the reading, and only a good one is counted from next time.
 pub spec fn keeps_its_place(
   before: Counter,
@@ -230,7 +266,13 @@ pub spec fn keeps_its_place(
   spec is_new = before.is_news(sample)
   spec is_good = after.last == sample and after.suspect is none
 
-  after.gauge == before.gauge and match verdict {
+  spec row = match verdict {
+    :first | :counted => 0
+    :held => min(before.held_in_a_row + 1, 3)
+    :repeated | :conflicting | :late => before.held_in_a_row
+  }
+
+  after.gauge == before.gauge and after.held_in_a_row == row and match verdict {
     :first => before.last is none and is_good
     :counted => before.last is not none and is_new and is_good
     :held =>

@@ -103,6 +103,9 @@ export fn Interval.is_gap(self) -> Bool {
   @is_outage or @may_miss_rain()
 }
 
+// Returns whether the counter fell, and wasn't taken to have rolled over.
+pub fn Interval.is_restart(self) -> Bool { @change is :restarted | :rolled_over_or_restarted }
+
 // No interval holds more rain than this for each of its seconds.
 pub const most_micrometers_per_second = (fastest_tips_per_minute / 60 + 1) * deepest_tip
 
@@ -134,6 +137,17 @@ pub fn interval_between(gauge: ValidGauge, from: Sample, to: Sample) -> Interval
 
   micrometers = tips * gauge.micrometers_per_tip
   Interval { start: from.time, end: to.time, change, is_outage, tips, micrometers }
+}
+
+// Returns none unless one sample follows on from the other: believable rain explains it with no
+// restart.
+pub fn following_on(gauge: ValidGauge, from: Sample, to: Sample) -> Interval? {
+  require from.time < to.time
+  require from.counter < gauge.counter_size and to.counter < gauge.counter_size
+
+  interval = try interval_between(gauge, from, to)
+  if interval.is_restart() { return none }
+  interval
 }
 
 // Returns the most tips that both of the gauge's limits allow between two readings.

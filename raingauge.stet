@@ -6,7 +6,7 @@
 // A panic would abort the daemon.
 must not panic
 
-import ./counter { counts_in_full, is_faithful, keeps_its_place, settles_doubt }
+import ./counter { counts_in_full, is_faithful, keeps_its_place, settles_doubt, shuts_out_garbage }
 import ./gauge { Gauge, Sample, Time, latest_time }
 import ./station {
   BadStation, Settings, Station, Update, cuts_at_dry_spells, hands_over_storm, ignores_repeats,
@@ -112,13 +112,11 @@ export fn Network.push(edit self, reading: Reading, now: Int) -> Update fails Re
     spec sample = Sample { time: reading.time, counter: reading.counter }
     counts_in_full(before.counter, sample, result.interval)
       and settles_doubt(before.counter, sample, result.interval)
+      and shuts_out_garbage(before.counter, sample, result.interval)
       and (result.verdict is :counted) == (result.interval is not none)
       and @stations.get(id) is some(after)
       and keeps_its_place(before.counter, sample, after.counter, result.verdict)
-      and if result.interval is some(interval) {
-        before.counter.last is some(last)
-          and is_faithful(before.counter.gauge, last, sample, interval)
-      }
+      and if result.interval is some(interval) { is_faithful(before.counter, sample, interval) }
   }
 
   edit station = @stations.get(reading.station) else fail :unknown_station
