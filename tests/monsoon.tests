@@ -132,3 +132,9 @@ test "after three held readings, a jump may roll over, or end at the old count" 
   expect run("{garbage}, 0:45 17000, 1:00 4000, 1:15 4000").answers.last()
     == "0:00-1:15 jumped 0 outage"
 }
+
+test "one false 0 doesn't count the old tips again" {
+  dry = run("0:00 140, 0:15 0, 0:30 140")
+  expect dry.answers == ["0:00-0:15 restarted 0", "0:15-0:30 jumped 0 outage"]
+  expect dry.storm(period: 0) == "none"
+}
