@@ -53,3 +53,24 @@ test "a gauge that sends garbage stays silent until two of its counts agree" (se
   expect recovery.crossings.is_empty()
   expect recovery.interval is some(jump) and jump.tips == tips and jump.may_miss_rain()
 }
+
+test "false zeros never add rain, and put none in a short period" (seed: u64) {
+  var rng = random.new(seed), time = 0, count = 1 + rng.below([20, 300, 5000][rng.below(3)])
+  var network = station_at(count), fell = 0, counted = 0, is_marked = false
+  for _ in 0..20 {
+    // Some reports read 0, with or without an outage, and then two are true.
+    zeros = rng.below(4)
+    for sent in 0..zeros + 2 {
+      time += 900 * if rng.below(4) == 0 { 2 + rng.below(30) } else { 1 }
+      tips = if rng.below(2) == 0 { 0 } else { rng.below(20) }
+      count += tips
+      fell += tips
+
+      interval = network.report(time, if sent < zeros { 0 } else { count }).interval else continue
+      counted += interval.tips
+      is_marked = is_marked or interval.may_miss_rain()
+      expect counted <= fell and (counted == fell or is_marked)
+      expect interval.is_outage or interval.tips <= tips
+    }
+  }
+}
