@@ -3,10 +3,6 @@
 ## Open questions about the spec
 The figures are for the settings of hosts/c/ingest.c, unless they say otherwise.
 
-- **Should a restart wait for the next reading to confirm it?** Here it doesn't, so one false 0 counts
-  old tips again. In dry weather, 140, 0, 140 gives 70 mm and three alarms, and 4000, 0 and then 4000
-  after seven silent hours gives 2,000 mm. Going back to the old count could undo the restart, but
-  that would lose real rain after some real restarts.
 - **Should a reading that's ignored cast doubt on one that was believed?** Here it doesn't. If an outage
   ends with a stale count and then the true one for the same time, or if a time is garbled forward in
   a backlog, the wet hours pass for dry, and the next report puts their rain in a short peak. Marking
@@ -26,8 +22,8 @@ The figures are for the settings of hosts/c/ingest.c, unless they say otherwise.
 6. A threshold is announced by the very report that takes a period's rain up to it, wherever the storms
    are cut.
 7. No report, however garbled, brings down the daemon or disturbs another station.
-8. Wherever the daily limit or a row of held readings leaves tips uncounted, the interval is marked as
-   possibly missing rain. That goes for tips on either side of a rollover too.
+8. Wherever the daily limit, a row of held readings or a return to the count before a fall leaves tips
+   uncounted, the interval is marked as possibly missing rain. That goes for a rollover's tips too.
 
 ## Other rules
 - Rain is only counted from a station's first reading on.
@@ -42,6 +38,10 @@ The figures are for the settings of hosts/c/ingest.c, unless they say otherwise.
 - The margin decides between a rollover and a restart. A fall is a rollover if the counter was within
   `rollover_margin` of its top and that much rain is believable. It isn't marked, even if it ends a dry
   spell. Otherwise only the tips since 0 are counted, and the stretch is a gap that may miss rain.
+- A restart counts at once. But after a fall that's `restarted` or `rolled_over_or_restarted`, if the
+  first counted reading with a different count would be an advance to the old count or beyond, only the
+  tips above that count are counted. Its interval is a jump and an outage, however brief. A second fall
+  takes the place of the first.
 - An outage isn't marked just because the counter had time for a whole lap. With 8 bits and a 0.2 mm
   bucket, 60 mm in an outage is given as a sure 8.8 mm, and exactly 51.2 mm as dry.
 - A count that no believable rain explains is held. If the next reading follows on from it with less

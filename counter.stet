@@ -30,7 +30,10 @@ pub type Counter {
   pub readonly suspect: Sample? = none,
   // How many readings have been held since `last`, up to `longest_row`.
   pub readonly held_in_a_row: Int = 0,
+  // Where the counter stood before it restarted, until a different count is counted.
+  pub readonly count_before_fall: Int? = none,
 }
+  claim if @count_before_fall is some(count) { @last is some(last) and last.counter < count }
   claim 0 <= @held_in_a_row <= longest_row and (@held_in_a_row == 0) == (@suspect is none)
   claim if @last is some(last) { last.counter < @gauge.counter_size }
   claim if @suspect is some(suspect) {
@@ -50,6 +53,24 @@ pub spec fn Counter.has_reached(self, time: Int) -> Bool {
 // The tips that a sample shows since the last good one, unless three in a row have been held.
 spec fn Counter.tips_from_last(self, sample: Sample) -> Int? {
   if @held_in_a_row >= 3 { none } else { tips_shown(@gauge, try @last, sample) }
+}
+
+// The tips since the held reading, if the sample follows on from it with less rain than any other
+// way. A leap is never rain, even if it could pass for a restart or a long outage's downpour.
+spec fn Counter.tips_since_leap(self, sample: Sample) -> Int? {
+  held = try @suspect
+  if sample.time <= held.time or not runs_on(@gauge, held, sample) { return none }
+
+  spec tips = tips_forward(@gauge, held, sample)
+  if @tips_from_last(sample) is some(direct) and direct <= tips { none } else { tips }
+}
+
+// The tips above the count before a fall, if the sample would be an advance to it or beyond.
+spec fn Counter.tips_above_fall(self, sample: Sample) -> Int? {
+  spec tips = sample.counter - (try @count_before_fall)
+  spec is_direct = @tips_from_last(sample) is not none and @tips_since_leap(sample) is none
+
+  if is_direct and tips >= 0 { tips } else { none }
 }
 
 // Whether a sample can still tell the counter something. A count that wasn't believed leaves its
@@ -93,6 +114,7 @@ pub fn Counter.advance(edit self, sample: Sample) -> (Verdict, Interval?) {
   claim settles_doubt(old self, sample, result.1)
   claim shuts_out_garbage(old self, sample, result.1)
   claim keeps_its_place(old self, sample, self, result.0)
+  claim remembers_fall(old self, sample, self, result.1)
 
   last = @last else {
     @last = sample
@@ -107,11 +129,16 @@ pub fn Counter.advance(edit self, sample: Sample) -> (Verdict, Interval?) {
   // The sample may share its time with the suspect, as when a garbled report is sent again intact.
   trusts_last = @held_in_a_row < longest_row
   direct = if trusts_last { interval_between(@gauge, last, sample) } else { none }
-  interval = least_rain(direct, jump(@gauge, last, @suspect, sample)) else {
+  explained = least_rain(direct, jump(@gauge, last, @suspect, sample)) else {
     if sample.time == newest.time { return (:conflicting, none) }
     @suspect = sample
     if trusts_last { @held_in_a_row += 1 }
     return (:held, none)
+  }
+
+  interval = @undo_fall(explained, sample) else explained
+  if sample.counter != last.counter {
+    @count_before_fall = if interval.is_restart() { last.counter } else { none }
   }
 
   (@last, @suspect, @held_in_a_row) = (sample, none, 0)
@@ -139,6 +166,18 @@ fn jump(gauge: ValidGauge, last: Sample, suspect: Sample?, sample: Sample) -> In
   onward = try following_on(gauge, leap, sample)
   is_outage = gauge.is_outage(last, sample)
   Interval { ..onward, start: last.time, change: :jumped, is_outage }
+}
+
+// A counter that goes straight back to its old count probably never restarted. The tips above that
+// count may have fallen at any time since it was read, so the interval is an outage.
+fn Counter.undo_fall(self, interval: Interval, sample: Sample) -> Interval? {
+  proved require interval.start < sample.time and sample.counter < @gauge.counter_size
+
+  old_count = try @count_before_fall
+  if interval.change is not :advanced or sample.counter < old_count { return none }
+
+  above = try following_on(@gauge, Sample { time: interval.start, counter: old_count }, sample)
+  Interval { ..above, change: :jumped, is_outage: true }
 }
 
 // The tips that take the counter from one sample to the other, if it doesn't restart.
@@ -169,7 +208,8 @@ pub spec fn is_faithful(before: Counter, to: Sample, interval: Interval) -> Bool
   interval.is_sound()
     and interval.start == from.time
     and interval.end == to.time
-    and interval.is_outage == (seconds > gauge.max_silence)
+    and interval.is_outage
+      == (seconds > gauge.max_silence or before.tips_above_fall(to) is not none)
     and interval.micrometers == interval.tips * gauge.micrometers_per_tip
     and is_believable(gauge, interval.tips, seconds)
     // A count that isn't marked as doubtful is exactly how far the counter moved.
@@ -186,6 +226,7 @@ pub spec fn is_faithful(before: Counter, to: Sample, interval: Interval) -> Bool
 
 // Believable rain is counted in full, across a rollover too, and even if a garbled copy of its
 // report came first. Only a held reading from another time, or three in a row, can be in the way.
+// Tips that only take the counter back to where it fell from aren't rain.
 pub spec fn counts_in_full(before: Counter, sample: Sample, counted: Interval?) -> Bool {
   last = before.last else return true
   spec gauge = before.gauge
@@ -195,7 +236,7 @@ pub spec fn counts_in_full(before: Counter, sample: Sample, counted: Interval?) 
   spec is_in_reach = (last.counter <= sample.counter or is_near_top) and before.held_in_a_row < 3
 
   if is_next and is_in_reach and is_believable(gauge, tips, sample.time - last.time) {
-    counted?.tips == tips
+    counted?.tips == (before.tips_above_fall(sample) else tips)
   }
 }
 
@@ -223,12 +264,8 @@ pub spec fn settles_doubt(before: Counter, sample: Sample, counted: Interval?) -
   spec gauge = before.gauge
   spec direct = before.tips_from_last(sample)
 
-  // A leap is never rain, even if it could pass for a restart or a long outage's downpour.
-  if before.suspect is some(held) and held.time < sample.time and runs_on(gauge, held, sample) {
-    spec since_leap = tips_forward(gauge, held, sample)
-    if direct is none or (direct is some(tips) and since_leap < tips) {
-      return counted is some(jump) and jump.change is :jumped and jump.tips == since_leap
-    }
+  if (before.tips_since_leap(sample) else before.tips_above_fall(sample)) is some(tips) {
+    return counted is some(interval) and interval.change is :jumped and interval.tips == tips
   }
 
   // Otherwise a held reading was garbled, and costs neither rain nor a mark.
@@ -253,6 +290,26 @@ pub spec fn shuts_out_garbage(before: Counter, sample: Sample, counted: Interval
       and interval.tips == tips_forward(before.gauge, held, sample)
       and interval.may_miss_rain()
   }
+}
+
+// The count before a fall is kept until a different count is counted, and an advance never counts
+// the tips up to it again.
+pub spec fn remembers_fall(
+  before: Counter,
+  sample: Sample,
+  after: Counter,
+  counted: Interval?,
+) -> Bool {
+  interval = counted else return after.count_before_fall == before.count_before_fall
+  last = before.last else return false
+  if sample.counter == last.counter { return after.count_before_fall == before.count_before_fall }
+
+  spec has_fallen = interval.change is :restarted | :rolled_over_or_restarted
+
+  after.count_before_fall == (if has_fallen { some(last.counter) } else { none })
+    and if before.count_before_fall is some(old_count) and interval.change is :advanced {
+      sample.counter < old_count
+    }
 }
 
 // The verdict says what became of the reading, and only a good one is counted from next time.

@@ -71,7 +71,8 @@ pub type Change =
   // It read 0 on both sides of an outage, as it would if a restart had wiped out some rain.
   | unchanged_or_restarted
   // It leapt to a value that no rain explains, and went on from there, as when a logger is
-  // replaced. Only the tips since the leap are counted.
+  // replaced. Only the tips since the leap are counted. Or it came back from a restart to the old
+  // count or beyond, as after a false 0, and only the tips above that count are.
   | jumped
 
 // The time between two readings, and the rain that's known to have fallen in it.
@@ -79,7 +80,7 @@ pub data Interval {
   start: Time,
   end: Time,
   change: Change,
-  // Whether reports went missing, so that nobody knows when in this time the rain fell.
+  // Whether reports went missing or are in doubt, so that nobody knows when the rain fell.
   is_outage: Bool,
   tips: Int,
   micrometers: Int,

@@ -6,7 +6,9 @@
 // A panic would abort the daemon.
 must not panic
 
-import ./counter { counts_in_full, is_faithful, keeps_its_place, settles_doubt, shuts_out_garbage }
+import ./counter {
+  counts_in_full, is_faithful, keeps_its_place, remembers_fall, settles_doubt, shuts_out_garbage,
+}
 import ./gauge { Gauge, Sample, Time, latest_time }
 import ./station {
   BadStation, Settings, Station, Update, cuts_at_dry_spells, hands_over_storm, ignores_repeats,
@@ -116,6 +118,7 @@ export fn Network.push(edit self, reading: Reading, now: Int) -> Update fails Re
       and (result.verdict is :counted) == (result.interval is not none)
       and @stations.get(id) is some(after)
       and keeps_its_place(before.counter, sample, after.counter, result.verdict)
+      and remembers_fall(before.counter, sample, after.counter, result.interval)
       and if result.interval is some(interval) { is_faithful(before.counter, sample, interval) }
   }
 
