@@ -172,3 +172,16 @@ test "a fall that may have been a rollover is undone too" {
 test "a second fall takes the place of the first" {
   expect run("0:00 140, 0:15 5, 0:30 0, 0:45 8").answers.last() == "0:30-0:45 jumped 3 outage"
 }
+
+test "rain that a stale count hid in an outage sets no short peak" {
+  (truth, verdict) = each(("7:00 4120", "conflicting"), ("1:00 4120", "late"))
+  day = run("0:00 4000, 7:00 4000, {truth}, 7:15 4120, 7:30 4160")
+  expect day.answers == [
+    "0:00-7:00 unchanged 0 outage",
+    verdict,
+    "7:00-7:15 advanced 120 outage",
+    "7:15-7:30 advanced 40, 15 mm in 15 min with 20 mm 7:15-7:30",
+  ]
+
+  expect day.storm(period: 0) == "80 mm, peak 20 mm 7:15-7:30, 60 mm left out"
+}
