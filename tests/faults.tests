@@ -74,3 +74,34 @@ test "false zeros never add rain, and put none in a short period" (seed: u64) {
     }
   }
 }
+
+test "an outage's rain is in no short period, once any reading has shown it" (seed: u64) {
+  var rng = random.new(seed), time = 0, total = [1, 65_535 - rng.below(100)][rng.below(2)]
+  var network = station_at(total)
+  for _ in 0..10 {
+    // The outage ends with a count that may be stale, and then one from its wet hours arrives.
+    length = 1201 + rng.below(30_000)
+    (shown, hidden) = (rng.below(50), rng.below(2) * rng.below(100))
+    time += length
+
+    // An outage with 0 on both sides is marked, and so can't be disputed.
+    if (total + shown) % 65_536 == 0 and shown == 0 { return }
+    expect network.report(time, (total + shown) % 65_536).interval?.tips == shown
+    total += shown + hidden
+
+    // Garbage may come first, and be held.
+    if rng.below(4) == 0 { _ = network.report(time + 1, 30_000) }
+    ignored = network.report(time - rng.below(2) * rng.below(length - 900), total % 65_536)
+    expect ignored == Update { verdict: ignored.verdict } and ignored.verdict is not :held
+
+    for routine in 0..2 {
+      tips = rng.below(50)
+      time += 900
+      total += tips
+      is_mixed = routine == 0 and hidden > 0
+      expect network.report(time, total % 65_536).interval is some(interval)
+        and interval.is_outage == is_mixed
+        and interval.tips == tips + if is_mixed { hidden } else { 0 }
+    }
+  }
+}
