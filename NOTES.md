@@ -3,11 +3,12 @@
 ## Open questions about the spec
 The figures are for the settings of hosts/c/ingest.c, unless they say otherwise.
 
-- **Should a reading that's ignored cast doubt on one that was believed?** Here it doesn't. If an outage
-  ends with a stale count and then the true one for the same time, or if a time is garbled forward in
-  a backlog, the wet hours pass for dry, and the next report puts their rain in a short peak. Marking
-  that next interval as an outage would stop it, but would cost a true alarm when the ignored reading
-  was the wrong one.
+- **Should an outage that's marked as possibly missing rain be open to dispute too?** Here it isn't, so
+  a stale 0 still gets past rule 4. 0:00 0, 7:00 0, 7:00 120, 7:15 120 gives 60 mm in 15 minutes and
+  three alarms. So does a stale count at the end of an outage with a restart in it.
+- **Should a late reading dispute an outage that hasn't ended yet?** Here it doesn't. So one that
+  arrives behind a held reading does nothing, but a copy of it that arrives after the outage's end
+  disputes it. That copy adds no rain (rule 2), but it does make the next interval an outage.
 
 ## Rules that must always hold
 1. Every accepted tip counts in exactly one storm.
@@ -32,6 +33,11 @@ The figures are for the settings of hosts/c/ingest.c, unless they say otherwise.
   A gauge whose clock is set back is ignored until the clock catches up, or it's removed and added again.
 - Of two counts for one time, the first believable one stands, so a garbled report can be sent again
   intact. The next reading makes up any difference.
+- An ignored reading disputes the latest interval if that's an outage that isn't marked as possibly
+  missing rain, and the reading is dated after its start and no later than its end, and follows on from
+  its start with more tips than it counted. The next interval is then an outage too, however brief, and
+  can be disputed in its turn. The reading keeps its verdict and adds no rain, and a storm that has
+  closed stays closed.
 - A reading that's dated too far ahead of the daemon's clock is refused.
 - Rain is believable only if both `max_tips_per_minute` and `max_tips_per_day` allow it. The second is
   for each day, or part of a day, between two readings, and 0 means no limit.

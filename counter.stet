@@ -6,7 +6,8 @@ import ./gauge { Interval, Sample, Time, ValidGauge, following_on, interval_betw
 // The older that grows, the more rain it allows, so some garbage would pass in the end.
 const longest_row = 3
 
-// What became of a reading. Only one that's `counted` can add rain.
+// What became of a reading. Only one that's `counted` can add rain. One that's `conflicting` or
+// `late` is ignored, but if it shows more rain in the latest outage, the next interval is one too.
 pub type Verdict =
   // It's the station's first, so it only shows where the counter stands.
   | first
@@ -22,6 +23,9 @@ pub type Verdict =
   // three in a row, each newer reading is held until one follows on from the held one before it.
   | held
 
+// An outage that isn't marked as missing rain: the reading that began it, and the tips it counted.
+pub data Outage { from: Sample, tips: Int }
+
 pub type Counter {
   pub readonly gauge: ValidGauge,
   // The first reading, or the last that was counted.
@@ -32,7 +36,13 @@ pub type Counter {
   pub readonly held_in_a_row: Int = 0,
   // Where the counter stood before it restarted, until a different count is counted.
   pub readonly count_before_fall: Int? = none,
+  // The interval that ended at `last`, if it's an outage that a reading could dispute.
+  pub readonly outage: Outage? = none,
+  // Whether an ignored reading has shown more rain in that outage.
+  pub readonly is_disputed: Bool = false,
 }
+  claim if @last is none { @outage is none and not @is_disputed }
+  claim if @outage is some(outage) { outage.from.counter < @gauge.counter_size }
   claim if @count_before_fall is some(count) { @last is some(last) and last.counter < count }
   claim 0 <= @held_in_a_row <= longest_row and (@held_in_a_row == 0) == (@suspect is none)
   claim if @last is some(last) { last.counter < @gauge.counter_size }
@@ -80,13 +90,38 @@ pub spec fn Counter.is_news(self, sample: Sample) -> Bool {
     or (@suspect?.time == sample.time and @tips_from_last(sample) is not none)
 }
 
-// A sample that has come in is never news again, and only news changes anything.
+// Whether a sample is from the latest outage, and follows on from its start with more tips.
+pub spec fn Counter.is_contradicted_by(self, sample: Sample) -> Bool {
+  @outage is some(outage)
+    and @last is some(last)
+    and outage.from.time < sample.time <= last.time
+    and runs_on(@gauge, outage.from, sample)
+    and tips_forward(@gauge, outage.from, sample) > outage.tips
+}
+
+// Whether a sample can neither count nor dispute anything, now or once the next interval has ended.
+spec fn Counter.is_done_with(self, sample: Sample) -> Bool {
+  not @is_news(sample)
+    and not @is_contradicted_by(sample)
+    and not (@last is some(last)
+      and last.time < sample.time
+      and @tips_from_last(sample) is not none)
+}
+
+// A sample that has come in is never news again, and all that old news can do is dispute an outage.
+// One that was taken in, whether counted or held, can't ever do that either.
 pub spec fn takes_in_once(before: Counter, sample: Sample, after: Counter) -> Bool {
   not after.is_news(sample)
     and (every past: Sample {
-      if after.is_news(past) { before.is_news(past) }
+      (if after.is_news(past) { before.is_news(past) })
+        and if before.is_done_with(past) { after.is_done_with(past) }
     })
-    and (before.is_news(sample) or identical(after, before))
+    and if before.is_news(sample) {
+      after.is_done_with(sample)
+    } else {
+      spec is_disputed = before.is_disputed or before.is_contradicted_by(sample)
+      identical(after, Counter { ..before, is_disputed })
+    }
 }
 
 // Returns the interval that the sample ends, if it's counted.
@@ -115,11 +150,14 @@ pub fn Counter.advance(edit self, sample: Sample) -> (Verdict, Interval?) {
   claim shuts_out_garbage(old self, sample, result.1)
   claim keeps_its_place(old self, sample, self, result.0)
   claim remembers_fall(old self, sample, self, result.1)
+  claim remembers_outage(old self, sample, self, result.1)
 
   last = @last else {
     @last = sample
     return (:first, none)
   }
+
+  if @outage is some(outage) and disputes(@gauge, outage, last, sample) { @is_disputed = true }
 
   newest = @suspect else last
   if sample.time < newest.time { return (:late, none) }
@@ -128,8 +166,8 @@ pub fn Counter.advance(edit self, sample: Sample) -> (Verdict, Interval?) {
 
   // The sample may share its time with the suspect, as when a garbled report is sent again intact.
   trusts_last = @held_in_a_row < longest_row
-  direct = if trusts_last { interval_between(@gauge, last, sample) } else { none }
-  explained = least_rain(direct, jump(@gauge, last, @suspect, sample)) else {
+  direct = if trusts_last { interval_between(@gauge, last, sample, @is_disputed) } else { none }
+  explained = least_rain(direct, @jump(last, sample)) else {
     if sample.time == newest.time { return (:conflicting, none) }
     @suspect = sample
     if trusts_last { @held_in_a_row += 1 }
@@ -141,8 +179,22 @@ pub fn Counter.advance(edit self, sample: Sample) -> (Verdict, Interval?) {
     @count_before_fall = if interval.is_restart() { last.counter } else { none }
   }
 
+  is_disputable = interval.is_outage and not interval.may_miss_rain()
+  @outage = if is_disputable { Outage { from: last, tips: interval.tips } } else { none }
+  @is_disputed = false
+
   (@last, @suspect, @held_in_a_row) = (sample, none, 0)
   (:counted, interval)
+}
+
+// Whether a sample shows more rain in the outage than the count at its end did, as when that count
+// was stale. Such a sample is no newer than `last`, so it's one that will be ignored.
+fn disputes(gauge: ValidGauge, outage: Outage, last: Sample, sample: Sample) -> Bool {
+  proved require max(outage.from.counter, sample.counter) < gauge.counter_size
+
+  outage.from.time < sample.time <= last.time
+    and following_on(gauge, outage.from, sample) is some(shown)
+    and shown.tips > outage.tips
 }
 
 // A sample may follow on from the last good one, if the suspect was garbled, or from the suspect,
@@ -154,17 +206,14 @@ fn least_rain(direct: Interval?, jumped: Interval?) -> Interval? {
 }
 
 // Returns the interval since the last good sample, if the counter could have jumped to the suspect.
-fn jump(gauge: ValidGauge, last: Sample, suspect: Sample?, sample: Sample) -> Interval? {
-  proved require last.time < sample.time and max(last.counter, sample.counter) < gauge.counter_size
-  proved require if suspect is some(held) {
-    held.time <= sample.time and held.counter < gauge.counter_size
-  }
+fn Counter.jump(self, last: Sample, sample: Sample) -> Interval? {
+  proved require sample.counter < @gauge.counter_size
 
-  leap = try suspect
-  if leap.time == sample.time { return none }
+  leap = try @suspect
+  if sample.time <= leap.time { return none }
 
-  onward = try following_on(gauge, leap, sample)
-  is_outage = gauge.is_outage(last, sample)
+  onward = try following_on(@gauge, leap, sample)
+  is_outage = @is_disputed or @gauge.is_outage(last, sample)
   Interval { ..onward, start: last.time, change: :jumped, is_outage }
 }
 
@@ -209,7 +258,9 @@ pub spec fn is_faithful(before: Counter, to: Sample, interval: Interval) -> Bool
     and interval.start == from.time
     and interval.end == to.time
     and interval.is_outage
-      == (seconds > gauge.max_silence or before.tips_above_fall(to) is not none)
+      == (seconds > gauge.max_silence
+        or before.is_disputed
+        or before.tips_above_fall(to) is not none)
     and interval.micrometers == interval.tips * gauge.micrometers_per_tip
     and is_believable(gauge, interval.tips, seconds)
     // A count that isn't marked as doubtful is exactly how far the counter moved.
@@ -309,6 +360,24 @@ pub spec fn remembers_fall(
   after.count_before_fall == (if has_fallen { some(last.counter) } else { none })
     and if before.count_before_fall is some(old_count) and interval.change is :advanced {
       sample.counter < old_count
+    }
+}
+
+// Only the latest interval can be disputed, and only if it's an outage that isn't marked as missing
+// rain. A dispute lasts until the next interval, which `is_faithful` then makes an outage.
+pub spec fn remembers_outage(
+  before: Counter,
+  sample: Sample,
+  after: Counter,
+  counted: Interval?,
+) -> Bool {
+  spec is_disputed = before.is_disputed or before.is_contradicted_by(sample)
+  interval = counted else return after.outage == before.outage and after.is_disputed == is_disputed
+
+  not after.is_disputed
+    and (after.outage is not none) == (interval.is_outage and not interval.may_miss_rain())
+    and if after.outage is some(outage) {
+      outage.from == before.last and outage.tips == interval.tips
     }
 }
 

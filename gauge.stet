@@ -122,8 +122,14 @@ pub fn Gauge.is_outage(self, from: Sample, to: Sample) -> Bool {
   to.time - from.time > @max_silence
 }
 
-// Returns none if no believable rain would take the counter from one sample to the other.
-pub fn interval_between(gauge: ValidGauge, from: Sample, to: Sample) -> Interval? {
+// Returns none if no believable rain would take the counter from one sample to the other. If the
+// first is disputed, the interval is an outage however brief it is.
+pub fn interval_between(
+  gauge: ValidGauge,
+  from: Sample,
+  to: Sample,
+  is_disputed: Bool = false,
+) -> Interval? {
   require from.time < to.time
   require from.counter < gauge.counter_size and to.counter < gauge.counter_size
 
@@ -131,7 +137,7 @@ pub fn interval_between(gauge: ValidGauge, from: Sample, to: Sample) -> Interval
     interval.is_sound() and interval.start == from.time and interval.end == to.time
   }
 
-  is_outage = gauge.is_outage(from, to)
+  is_outage = is_disputed or gauge.is_outage(from, to)
   most_tips = most_tips_in(gauge, to.time - from.time)
   (change, tips) = explain(gauge, from.counter, to.counter, most_tips, is_outage)
   if tips > most_tips { return none }

@@ -7,7 +7,8 @@
 must not panic
 
 import ./counter {
-  counts_in_full, is_faithful, keeps_its_place, remembers_fall, settles_doubt, shuts_out_garbage,
+  counts_in_full, is_faithful, keeps_its_place, remembers_fall, remembers_outage, settles_doubt,
+  shuts_out_garbage,
 }
 import ./gauge { Gauge, Sample, Time, latest_time }
 import ./station {
@@ -119,6 +120,7 @@ export fn Network.push(edit self, reading: Reading, now: Int) -> Update fails Re
       and @stations.get(id) is some(after)
       and keeps_its_place(before.counter, sample, after.counter, result.verdict)
       and remembers_fall(before.counter, sample, after.counter, result.interval)
+      and remembers_outage(before.counter, sample, after.counter, result.interval)
       and if result.interval is some(interval) { is_faithful(before.counter, sample, interval) }
   }
 

@@ -97,7 +97,7 @@ pub spec fn starts_afresh(station: Station, settings: Settings) -> Bool {
     and station.alarms.history.is_empty()
 }
 
-// A station remembers how far its readings have reached, and one that it has had does nothing.
+// A station remembers how far its readings have reached, and one that it has had adds nothing.
 pub spec fn ignores_repeats(
   before: Station,
   sample: Sample,
@@ -110,7 +110,9 @@ pub spec fn ignores_repeats(
     after.counter.has_reached(past) == (past <= sample.time or before.counter.has_reached(past))
   })
     and takes_in_once(before.counter, sample, after.counter)
-    and if not before.counter.is_news(sample) { is_empty and identical(after, before) }
+    and if not before.counter.is_news(sample) {
+      is_empty and (before.counter.is_contradicted_by(sample) or identical(after, before))
+    }
 }
 
 // A storm closes as soon as the counter has stood still for a dry spell, and never before.
