@@ -32,7 +32,7 @@ The figures are for the settings of hosts/c/ingest.c, unless they say otherwise.
   a later count, so a backlog that arrives newest first doesn't fill in the outage or raise its alarms.
   A gauge whose clock is set back is ignored until the clock catches up, or it's removed and added again.
 - Of two counts for one time, the first believable one stands, so a garbled report can be sent again
-  intact. The next reading makes up any difference.
+  intact, unless three in a row have been held. The next reading makes up any difference.
 - An ignored reading disputes the latest interval if that's an outage that isn't marked as possibly
   missing rain, and the reading is dated after its start and no later than its end, and follows on from
   its start with more tips than it counted. The next interval is then an outage too, however brief, and
@@ -78,4 +78,5 @@ The figures are for the settings of hosts/c/ingest.c, unless they say otherwise.
   start to its close, dry ones included.
 - hosts/c/ingest.c refuses a line that has anything but digits and blanks, or that lacks its newline.
   It reports each reading that it ignores, apart from a repeat of the newest, and stops if it can't
-  write.
+  write. It prints "no rain explains the count" for every held reading, even one that's only held
+  because three were before it.

@@ -15,7 +15,8 @@ pub type Verdict =
   // It's the newest reading again.
   | repeated
   // It has the newest reading's time, but another count. The one that came first stands, unless
-  // that was held and this one is believable, in which case this one is `counted`.
+  // that was held and this one is believable, in which case this one is `counted`. After three held
+  // readings in a row, it stands even then.
   | conflicting
   // It's older than the newest reading, even a held one. Its tips are left to a later count.
   | late
