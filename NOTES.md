@@ -1,17 +1,10 @@
 # Notes
 
 ## Open questions about the spec
-The figures are for the settings of hosts/c/ingest.c, unless they say otherwise.
-
-- **Should an outage that's marked as possibly missing rain be open to dispute too?** Here it isn't, so
-  a stale 0 still gets past rule 4. 0:00 0, 7:00 0, 7:00 120, 7:15 120 gives 60 mm in 15 minutes and
-  three alarms. So does a stale count at the end of an outage with a restart in it.
-- **Should a late reading dispute an outage that hasn't ended yet?** Here it doesn't. So one that
-  arrives behind a held reading does nothing, but a copy of it that arrives after the outage's end
-  disputes it. That copy adds no rain (rule 2), but it does make the next interval an outage.
+None.
 
 ## Rules that must always hold
-1. Every accepted tip counts in exactly one storm.
+1. Every accepted tip counts in exactly one storm, however many restarts of the daemon that storm spans.
 2. A repeated report adds nothing.
 3. An outage is never treated as dry weather unless the counter shows it was.
 4. Rain that accumulated during an outage never sets a short-period peak.
@@ -25,8 +18,13 @@ The figures are for the settings of hosts/c/ingest.c, unless they say otherwise.
 7. No report, however garbled, brings down the daemon or disturbs another station.
 8. Wherever the daily limit, a row of held readings or a return to the count before a fall leaves tips
    uncounted, the interval is marked as possibly missing rain. That goes for a rollover's tips too.
+9. A restored station answers every later call exactly as the saved one would have.
+10. A refused restore changes nothing, and no bytes bring down the daemon or disturb another station.
+    Forged ones may give wrong rain, but never a crash, a hang or memory out of proportion to their size.
 
 ## Other rules
+The figures are for the settings of hosts/c/ingest.c, unless they say otherwise.
+
 - Rain is only counted from a station's first reading on.
 - A reading that's older than the newest is ignored, even if the newest is held. Its tips are left to
   a later count, so a backlog that arrives newest first doesn't fill in the outage or raise its alarms.
@@ -38,6 +36,12 @@ The figures are for the settings of hosts/c/ingest.c, unless they say otherwise.
   its start with more tips than it counted. The next interval is then an outage too, however brief, and
   can be disputed in its turn. The reading keeps its verdict and adds no rain, and a storm that has
   closed stays closed.
+- An outage that's marked as possibly missing rain can't be disputed, so a stale 0 gets past rule 4.
+  0:00 0, 7:00 0, 7:00 120, 7:15 120 gives 60 mm in 15 minutes and three alarms. So does a stale count
+  at the end of an outage with a restart in it.
+- A late reading doesn't dispute an outage that hasn't ended yet. So one that arrives behind a held
+  reading does nothing, but a copy of it that arrives after the outage's end disputes it. That copy adds
+  no rain (rule 2), but it does make the next interval an outage.
 - A reading that's dated too far ahead of the daemon's clock is refused.
 - Rain is believable only if both `max_tips_per_minute` and `max_tips_per_day` allow it. The second is
   for each day, or part of a day, between two readings, and 0 means no limit.
@@ -76,7 +80,17 @@ The figures are for the settings of hosts/c/ingest.c, unless they say otherwise.
   the dry spell. That goes by the times alone, so even a single tip in a long outage is marked.
 - Each gap is reported when it ends, in a storm or not. A storm's summary also lists those from its
   start to its close, dry ones included.
+- Saving changes nothing and closes no storm. A save doesn't grow with closed storms whose rain has left
+  the longest period.
+- Restoring adds all of a save's stations or none, and returns their numbers in ascending order. It
+  announces nothing and closes nothing. The next reading judges the time that the daemon was down.
+- A restore is refused if the bytes are damaged or of an unknown version, and only then for a station
+  that the network already has, the lowest such. A changed version is reported as unknown.
 - hosts/c/ingest.c refuses a line that has anything but digits and blanks, or that lacks its newline.
   It reports each reading that it ignores, apart from a repeat of the newest, and stops if it can't
   write. It prints "no rain explains the count" for every held reading, even one that's only held
   because three were before it.
+- Given a state file, hosts/c/ingest.c restores it, adds its own stations that are missing, and saves at
+  the end of its input without cutting storms short. A restored station keeps its saved settings. If the
+  file is unreadable or refused, or the input, the output or the save fails, it exits with 1 and leaves
+  the file as it was. A run that's killed leaves a whole file, old or new.
