@@ -4,17 +4,18 @@ import ./gauge { Interval }
 import ./history { announces }
 import ./window { Crossing, Period, Window }
 
-pub type Alarms {
-  windows: List<Window>,
-  // Every interval that the station has counted. Only proofs keep this.
-  pub readonly history: ProofOnly<List<Interval>> = proof_only([]),
-}
+pub type Alarms { windows: List<Window> }
 
 pub spec fn Alarms.periods(self) -> [Period] { @windows.map(window => window.period) }
 
 // What holds of alarms that have taken in the intervals up to `time`.
 pub spec fn Alarms.is_at(self, time: Int) -> Bool {
-  every window in @windows { window.is_at(time) and window.history == @history }
+  every window in @windows { window.is_at(time) }
+}
+
+// Whether the alarms are what counting these intervals, up to `time`, should have made them.
+pub spec fn Alarms.reflects(self, history: [Interval], time: Int) -> Bool {
+  every window in @windows { window.reflects(history, time) }
 }
 
 pub fn Alarms.new(periods: [Period]) -> Alarms {
@@ -26,23 +27,31 @@ pub fn Alarms.new(periods: [Period]) -> Alarms {
 // Takes in the interval that follows the last one, and returns the thresholds that it crosses.
 pub fn Alarms.add(edit self, interval: Interval) -> List<Crossing> {
   proved require interval.is_sound() and @is_at(interval.start)
-  claim @is_at(interval.end)
-  claim @history == old @history + [interval] and @periods() == (old self).periods()
-  claim announces(result, @periods(), old @history, interval)
+  claim @is_at(interval.end) and @periods() == (old self).periods()
+  claim every history: [Interval] {
+    if (old self).reflects(history, interval.start) {
+      @reflects(history + [interval], interval.end)
+        and announces(result, @periods(), history, interval)
+    }
+  }
 
   spec periods = @periods()
-  spec past = old @history
-  @history = proof_only(@history + [interval])
+  spec before = old self
 
   var crossings = List<Crossing>()
   for at, edit window in @windows {
     invariant every i, each_window in @windows {
       each_window.is_at(if i < at { interval.end } else { interval.start })
-        and each_window.history == (if i < at { past + [interval] } else { past })
         and each_window.period == periods[i]
     }
 
-    invariant announces(crossings, periods[..at], past, interval)
+    invariant every i in at..@windows.size { identical(@windows[i], before.windows[i]) }
+    invariant every history: [Interval] {
+      if before.reflects(history, interval.start) {
+        (every i in 0..at { @windows[i].reflects(history + [interval], interval.end) })
+          and announces(crossings, periods[..at], history, interval)
+      }
+    }
 
     crossings.append(window.add(interval))
   }

@@ -56,6 +56,9 @@ pub type Counter {
 
 pub fn Counter.new(gauge: ValidGauge) -> Counter { Counter { gauge } }
 
+// The time up to which intervals have been counted.
+pub spec fn Counter.time(self) -> Time { @last?.time else 0 }
+
 // Whether a reading from this time or a later one has already come in.
 pub spec fn Counter.has_reached(self, time: Int) -> Bool {
   (@last is some(last) and time <= last.time) or (@suspect is some(held) and time <= held.time)

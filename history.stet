@@ -60,6 +60,11 @@ pub spec fn is_peak_of(peak: Peak, period: Period, history: [Interval]) -> Bool 
     and peak.micrometers_left_out == depth_left_out(period, history)
 }
 
+// A storm begins with the first interval that has a tip, and takes in every one until it closes.
+pub spec fn storm_with(history: [Interval], next: Interval) -> [Interval] {
+  if history.is_empty() and next.tips == 0 { [] } else { history + [next] }
+}
+
 // Whether a summary gives the history's times, totals, gaps and peaks. No history has no summary.
 pub spec fn sums_up(summary: Storm?, periods: [Period], history: [Interval]) -> Bool {
   storm = summary else return history.is_empty()

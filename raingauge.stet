@@ -106,8 +106,8 @@ export fn Network.push(edit self, reading: Reading, now: Int) -> Update fails Re
       and @stations.get(id) is some(after)
       and ignores_repeats(before, sample, after, result)
       and cuts_at_dry_spells(before, reading.counter, after, result)
-      and records_history(before.cutter, after.cutter, result)
-      and raises_alarms(before.alarms, after.alarms, result)
+      and records_history(before, after, result)
+      and raises_alarms(before, after, result)
       and hands_over_storm(before, result)
   }
 

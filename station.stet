@@ -4,7 +4,7 @@
 import ./alarms { Alarms }
 import ./counter { Counter, Verdict, takes_in_once }
 import ./gauge { BadGauge, Gauge, Interval, Sample, Time }
-import ./history { announces, sums_up }
+import ./history { announces, storm_with, sums_up }
 import ./storm { Cutter, Ending, Storm }
 import ./window { Crossing, Period }
 
@@ -40,11 +40,17 @@ pub type Station {
   pub readonly cutter: Cutter,
   pub readonly alarms: Alarms,
 }
-  claim every time: Time {
-    if @counter.last is none or @counter.last?.time == time {
-      @cutter.is_at(time) and @alarms.is_at(time)
-    }
-  }
+  claim @cutter.is_at(@counter.time()) and @alarms.is_at(@counter.time())
+
+// Whether the open storm is the one that these intervals make.
+spec fn Station.storm_reflects(self, history: [Interval]) -> Bool {
+  @cutter.reflects(history, @counter.time())
+}
+
+// Whether the alarms are those of a station that has counted just these intervals.
+spec fn Station.alarms_reflect(self, history: [Interval]) -> Bool {
+  @alarms.reflects(history, @counter.time())
+}
 
 pub fn Station.new(settings: Settings) -> Station fails BadStation {
   if settings.gauge.problem() is some(field) { fail :gauge(field) }
@@ -59,6 +65,7 @@ pub fn Station.new(settings: Settings) -> Station fails BadStation {
 
 pub fn Station.push(edit self, sample: Sample) -> Update {
   require sample.counter < @counter.gauge.counter_size
+  claim records_history(old self, self, result) and hands_over_storm(old self, result)
 
   (verdict, counted) = @counter.advance(sample)
   interval = counted else return Update { verdict }
@@ -92,9 +99,9 @@ pub spec fn starts_afresh(station: Station, settings: Settings) -> Bool {
     and station.cutter.dry_spell == settings.dry_spell
     and station.cutter.periods == settings.periods
     and station.cutter.dry_seconds == 0
-    and station.cutter.history().is_empty()
+    and station.storm_reflects([])
     and station.alarms.periods() == settings.periods.filter(period => period.thresholds.size > 0)
-    and station.alarms.history.is_empty()
+    and station.alarms_reflect([])
 }
 
 // A station remembers how far its readings have reached, and one that it has had adds nothing.
@@ -145,45 +152,67 @@ pub spec fn cuts_at_dry_spells(
     }
 }
 
-// The rules below judge a storm by its history, so that has to be the very intervals that the
-// caller was given.
-pub spec fn records_history(before: Cutter, after: Cutter, update: Update) -> Bool {
-  interval = update.interval else return identical(after, before)
-  spec history = if update.closed is none { before.history_with(interval) } else { [] }
-
-  after.periods == before.periods
-    and after.history() == history
-    and after.has_unsure_start()
-      == if history.is_empty() {
-        after.dry_seconds < after.dry_spell
+// The rules below judge a storm by its history. A station keeps none, so they hold for any history
+// that it reflects, and this one shows that it reflects the very intervals that the caller was
+// given.
+pub spec fn records_history(before: Station, after: Station, update: Update) -> Bool {
+  (if update.interval is none { identical(after.cutter, before.cutter) })
+    and after.cutter.periods == before.cutter.periods
+    and after.cutter.has_unsure_start()
+      == (if after.cutter.has_storm() {
+        before.cutter.has_unsure_start()
       } else {
-        before.has_unsure_start()
+        after.cutter.dry_seconds < after.cutter.dry_spell
+      })
+    and every history: [Interval] {
+      if before.storm_reflects(history) {
+        if update.closed is not none {
+          after.storm_reflects([])
+        } else if update.interval is some(interval) {
+          after.storm_reflects(storm_with(history, interval))
+        } else {
+          after.storm_reflects(history)
+        }
       }
+    }
 }
 
 // An update has just the crossings that its own interval makes due, going by every interval that
 // the caller was ever given, wherever the storms were cut.
-pub spec fn raises_alarms(before: Alarms, after: Alarms, update: Update) -> Bool {
-  interval = update.interval else return update.crossings.is_empty() and identical(after, before)
-
-  after.periods() == before.periods()
-    and after.history == before.history + [interval]
-    and announces(update.crossings, before.periods(), before.history, interval)
+pub spec fn raises_alarms(before: Station, after: Station, update: Update) -> Bool {
+  (if update.interval is none {
+    update.crossings.is_empty() and identical(after.alarms, before.alarms)
+  })
+    and after.alarms.periods() == before.alarms.periods()
+    and every history: [Interval] {
+      if before.alarms_reflect(history) {
+        if update.interval is some(interval) {
+          after.alarms_reflect(history + [interval])
+            and announces(update.crossings, before.alarms.periods(), history, interval)
+        } else {
+          after.alarms_reflect(history)
+        }
+      }
+    }
 }
 
 // A storm that closes is summed up from its whole history, with the interval that closed it.
 pub spec fn hands_over_storm(before: Station, update: Update) -> Bool {
   storm = update.closed else return true
 
-  storm.ending is :dry_spell
-    and update.interval is some(interval)
-    and sums_up(storm, before.cutter.periods, before.cutter.history_with(interval))
-    and before.cutter.marks(storm, before.cutter.history_with(interval))
+  storm.ending is :dry_spell and update.interval is some(interval) and every history: [Interval] {
+    if before.storm_reflects(history) {
+      sums_up(storm, before.cutter.periods, storm_with(history, interval))
+        and before.cutter.marks(storm, storm_with(history, interval))
+    }
+  }
 }
 
 // Whether a summary is of the station's open storm, or is none because there isn't one.
 pub spec fn shows_open_storm(station: Station, summary: Storm?, ending: Ending) -> Bool {
-  sums_up(summary, station.cutter.periods, station.cutter.history())
-    and station.cutter.marks(summary, station.cutter.history())
-    and if summary is some(storm) { storm.ending == ending }
+  (every history: [Interval] {
+    if station.storm_reflects(history) {
+      sums_up(summary, station.cutter.periods, history) and station.cutter.marks(summary, history)
+    }
+  }) and if summary is some(storm) { storm.ending == ending }
 }

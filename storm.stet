@@ -1,7 +1,7 @@
 // Divides one station's rain into storms at its long dry spells.
 
 import ./gauge { Interval, Time, most_micrometers_per_second }
-import ./history { has_room_for_dry_spell, sums_up }
+import ./history { has_room_for_dry_spell, storm_with, sums_up }
 import ./window { Peak, Period, Window }
 
 pub type Ending =
@@ -40,8 +40,6 @@ type OpenStorm {
   tips: Int = 0,
   micrometers: Int = 0,
   gaps: List<Interval> = [],
-  // Every interval since the start. Only proofs keep this.
-  history: ProofOnly<List<Interval>> = proof_only([]),
 }
 
 spec fn OpenStorm.periods(self) -> [Period] { @windows.map(window => window.period) }
@@ -49,16 +47,20 @@ spec fn OpenStorm.periods(self) -> [Period] { @windows.map(window => window.peri
 // What holds of a storm that has taken in the intervals up to `time`.
 spec fn OpenStorm.is_at(self, time: Int) -> Bool {
   0 <= @tips <= @micrometers <= most_micrometers_per_second * time
-    and every window in @windows { window.is_at(time) and window.history == @history }
+    and every window in @windows { window.is_at(time) }
 }
 
 // Whether the running totals and lists are those of the history.
-spec fn OpenStorm.is_up_to_date(self) -> Bool {
-  @start == @history.first()?.start
-    and @last_rain == @history.filter(interval => interval.tips > 0).last()
-    and @tips == @history.sum(interval => interval.tips)
-    and @micrometers == @history.sum(interval => interval.micrometers)
-    and @gaps == @history.filter(interval => interval.is_gap())
+spec fn OpenStorm.is_up_to_date(self, history: [Interval]) -> Bool {
+  @start == history.first()?.start
+    and @last_rain == history.filter(interval => interval.tips > 0).last()
+    and @tips == history.sum(interval => interval.tips)
+    and @micrometers == history.sum(interval => interval.micrometers)
+    and @gaps == history.filter(interval => interval.is_gap())
+}
+
+spec fn OpenStorm.has_peaks_of(self, history: [Interval], time: Int) -> Bool {
+  every window in @windows { window.reflects(history, time) }
 }
 
 fn OpenStorm.add(edit self, interval: Interval, dry_spell: Int) {
@@ -72,11 +74,15 @@ fn OpenStorm.add(edit self, interval: Interval, dry_spell: Int) {
   claim @may_be_several
     == (old @may_be_several
       or (interval.tips > 0 and interval.end - (old @last_rain).start > dry_spell))
-  claim @history == old @history + [interval] and @periods() == (old self).periods()
+  claim @periods() == (old self).periods()
+  claim every history: [Interval] {
+    if (old self).has_peaks_of(history, interval.start) {
+      @has_peaks_of(history + [interval], interval.end)
+    }
+  }
 
   spec periods = @periods()
-  spec past = old @history
-  @history = proof_only(@history + [interval])
+  spec before = old self
 
   if interval.is_gap() { @gaps.push(interval) }
   if interval.tips > 0 {
@@ -89,8 +95,14 @@ fn OpenStorm.add(edit self, interval: Interval, dry_spell: Int) {
   for at, edit window in @windows {
     invariant every i, each_window in @windows {
       each_window.is_at(if i < at { interval.end } else { interval.start })
-        and each_window.history == (if i < at { past + [interval] } else { past })
         and each_window.period == periods[i]
+    }
+
+    invariant every i in at..@windows.size { identical(@windows[i], before.windows[i]) }
+    invariant every history: [Interval] {
+      if before.has_peaks_of(history, interval.start) {
+        every i in 0..at { @windows[i].reflects(history + [interval], interval.end) }
+      }
     }
 
     // These windows only find the storm's peaks. Alarms go by all of the station's rain.
@@ -117,8 +129,6 @@ pub spec fn Cutter.is_at(self, time: Int) -> Bool {
     and if @open is some(storm) {
       storm.is_at(time)
         and storm.periods() == @periods
-        and storm.is_up_to_date()
-        and storm.may_be_several == has_room_for_dry_spell(storm.history, @dry_spell)
         and storm.last_rain.end <= dry_since
         and every gap in storm.gaps {
           (gap.change is :unchanged and gap.tips == 0) or gap.end <= dry_since
@@ -128,14 +138,16 @@ pub spec fn Cutter.is_at(self, time: Int) -> Bool {
 
 pub spec fn Cutter.open_tips(self) -> Int { @open?.tips else 0 }
 
-// The open storm's intervals, or none at all between storms.
-pub spec fn Cutter.history(self) -> [Interval] {
-  if @open is some(storm) { storm.history } else { [] }
-}
+pub spec fn Cutter.has_storm(self) -> Bool { @open is not none }
 
-// A storm begins with the first interval that has a tip, and takes in every one until it closes.
-pub spec fn Cutter.history_with(self, next: Interval) -> [Interval] {
-  if @history().is_empty() and next.tips == 0 { [] } else { @history() + [next] }
+// Whether the open storm is what these intervals, up to `time`, should have made it. Between storms
+// there are none at all.
+pub spec fn Cutter.reflects(self, history: [Interval], time: Int) -> Bool {
+  storm = @open else return history.is_empty()
+
+  storm.is_up_to_date(history)
+    and storm.has_peaks_of(history, time)
+    and storm.may_be_several == has_room_for_dry_spell(history, @dry_spell)
 }
 
 // Whether the open storm, or one that began next, follows less than a whole dry spell.
@@ -157,8 +169,14 @@ pub fn Cutter.new(dry_spell: Int, periods: [Period]) -> Cutter { Cutter { dry_sp
 pub fn Cutter.add(edit self, interval: Interval) {
   proved require interval.is_sound() and @is_at(interval.start)
   claim @is_at(interval.end) and @dry_spell == old @dry_spell
-  claim @periods == old @periods and @history() == (old self).history_with(interval)
-  claim @history().is_empty() or @has_unsure_start() == (old self).has_unsure_start()
+  claim @periods == old @periods and @has_storm() == ((old self).has_storm() or interval.tips > 0)
+  claim every history: [Interval] {
+    if (old self).reflects(history, interval.start) {
+      @reflects(storm_with(history, interval), interval.end)
+    }
+  }
+
+  claim if @has_storm() { @has_unsure_start() == (old self).has_unsure_start() }
   claim @open_tips() == (old self).open_tips() + interval.tips
   claim @dry_seconds
     == if interval.change is :unchanged {
@@ -195,9 +213,9 @@ pub fn Cutter.close_if_dry(edit self) -> Storm? {
 
 // Describes the storm that's open, if there is one.
 pub fn Cutter.summary(self, ending: Ending) -> Storm? {
-  claim every time: Time {
-    if @is_at(time) {
-      sums_up(result, @periods, @history()) and @marks(result, @history())
+  claim every history: [Interval], time: Time {
+    if @is_at(time) and @reflects(history, time) {
+      sums_up(result, @periods, history) and @marks(result, history)
     }
   }
 

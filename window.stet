@@ -43,8 +43,6 @@ pub data Crossing { length: Int, threshold: Int, rain: Stretch }
 
 pub type Window {
   pub readonly period: Period,
-  // Every interval that it has taken in. Only proofs keep this.
-  pub readonly history: ProofOnly<List<Interval>> = proof_only([]),
   // The rain that's inside the period now, oldest first.
   recent: Deque<Stretch> = Deque(),
   // The sum of `recent`.
@@ -64,10 +62,14 @@ pub spec fn Window.is_at(self, time: Int) -> Bool {
     and 0 <= @micrometers_left_out <= most_micrometers_per_second * time - @micrometers
     and is_in_order(recent)
     and every rain in recent { time - @period.length <= rain.start < time }
-    and ends_by(@history, time)
-    and recent == stretches(rain_inside(@period, @history, time))
-    and is_wettest(@wettest, @period, @history)
-    and @micrometers_left_out == depth_left_out(@period, @history)
+}
+
+// Whether the window is what taking in these intervals, up to `time`, should have made it.
+pub spec fn Window.reflects(self, history: [Interval], time: Int) -> Bool {
+  ends_by(history, time)
+    and @recent.items() == stretches(rain_inside(@period, history, time))
+    and is_wettest(@wettest, @period, history)
+    and @micrometers_left_out == depth_left_out(@period, history)
 }
 
 spec fn stretches(intervals: [Interval]) -> [Stretch] {
@@ -86,7 +88,9 @@ spec fn is_in_order(recent: [Stretch]) -> Bool {
 }
 
 pub fn Window.new(period: Period) -> Window {
-  claim every time: Time { result.is_at(time) == period.is_valid() }
+  claim every time: Time {
+    result.is_at(time) == period.is_valid() and result.reflects([], time)
+  }
 
   Window { period }
 }
@@ -96,7 +100,14 @@ pub fn Window.new(period: Period) -> Window {
 pub fn Window.add(edit self, interval: Interval) -> List<Crossing> {
   proved require interval.is_sound() and @is_at(interval.start)
   claim @is_at(interval.end) and @period == old @period
-  claim @history == old @history + [interval]
+  claim every history: [Interval] {
+    if (old self).reflects(history, interval.start) {
+      @reflects(history + [interval], interval.end)
+        and as_alarms(result) == alarms_due(@period, history, interval)
+    }
+  } by {
+    keeps_up(old self, interval, self, result, history)
+  }
 
   // The period holds just the rain that's wholly inside it, and a short one no outage's.
   spec period = old @period
@@ -122,26 +133,14 @@ pub fn Window.add(edit self, interval: Interval) -> List<Crossing> {
   // The thresholds that were just reached are announced, and no others.
   claim result.map(crossing => crossing.threshold)
     == @period.thresholds.filter(depth => old @micrometers < depth <= @micrometers)
-  claim as_alarms(result) == alarms_due(period, old @history, interval)
   claim every crossing in result {
     crossing.length == @period.length
       and crossing.rain.end == interval.end
       and crossing.rain.micrometers == @micrometers
   }
 
-  spec past = old @history
-  proof only_drains(period, past, interval.start, interval.end)
-  proof joins_periods(period, past, interval, interval.end)
-  proof stretches_add_up(rain_inside(period, past, interval.start))
-  proof stretches_add_up(rain_inside(period, past + [interval], interval.end))
-
   before = @micrometers
   @slide_to(interval.end)
-  @history = proof_only(@history + [interval])
-
-  prove if interval.tips == 0 or is_left_out { is_wettest(@wettest, period, @history) } by {
-    wettest_follows(period, past, interval, @wettest, @wettest)
-  }
 
   if interval.tips == 0 { return [] }
   if not @period.can_count(interval) {
@@ -159,7 +158,6 @@ pub fn Window.add(edit self, interval: Interval) -> List<Crossing> {
 
   rain = Stretch { start: @recent[0].start, end: interval.end, micrometers: @micrometers }
   if rain.micrometers > (@wettest?.micrometers else 0) { @wettest = rain }
-  proof wettest_follows(period, past, interval, old @wettest, @wettest)
 
   @period.thresholds
     .filter(threshold => before < threshold <= rain.micrometers)
@@ -192,8 +190,8 @@ fn Period.can_count(self, interval: Interval) -> Bool {
 }
 
 pub fn Window.peak(self) -> Peak {
-  claim every time: Time {
-    if @is_at(time) { is_peak_of(result, @period, @history) }
+  claim every history: [Interval], time: Time {
+    if @reflects(history, time) { is_peak_of(result, @period, history) }
   }
 
   Peak { length: @period.length, wettest: @wettest, micrometers_left_out: @micrometers_left_out }

@@ -62,3 +62,57 @@ proof fn wettest_follows(
     if end >= interval.end { 0 <= depth_at(period, longer, end) <= depth }
   }
 }
+
+// A window that reflected a history still does once both have taken in the next interval.
+proof fn keeps_up(
+  before: Window,
+  interval: Interval,
+  after: Window,
+  crossings: [Crossing],
+  history: [Interval],
+) {
+  spec period = before.period
+  spec kept = before.recent.items().filter(rain => rain.start >= interval.end - period.length)
+  spec is_counted = interval.tips > 0 and period.can_count(interval)
+  spec shower = Stretch {
+    start: interval.start,
+    end: interval.end,
+    micrometers: interval.micrometers,
+  }
+
+  require interval.is_sound(), before.is_at(interval.start), after.is_at(interval.end)
+  require after.period == period
+  require after.recent.items() == if is_counted { kept + [shower] } else { kept }
+  require after.micrometers_left_out
+    == before.micrometers_left_out + if is_counted { 0 } else { interval.micrometers }
+  require if after.micrometers > (before.wettest?.micrometers else 0) {
+    is_counted and after.wettest is some(rain) and after.holds(rain, interval.end)
+  } else {
+    after.wettest == before.wettest
+  }
+
+  require crossings.map(crossing => crossing.threshold)
+    == period.thresholds.filter(depth => before.micrometers < depth <= after.micrometers)
+  require every crossing in crossings {
+    crossing.length == period.length and after.holds(crossing.rain, interval.end)
+  }
+
+  claim if before.reflects(history, interval.start) {
+    after.reflects(history + [interval], interval.end)
+      and as_alarms(crossings) == alarms_due(period, history, interval)
+  }
+
+  if before.reflects(history, interval.start) {
+    only_drains(period, history, interval.start, interval.end)
+    joins_periods(period, history, interval, interval.end)
+    stretches_add_up(rain_inside(period, history, interval.start))
+    stretches_add_up(rain_inside(period, history + [interval], interval.end))
+    prove after.recent.items() == stretches(rain_inside(period, history + [interval], interval.end))
+    wettest_follows(period, history, interval, before.wettest, after.wettest)
+  }
+}
+
+// Whether a stretch is all the rain that's in the window when it ends at `end`.
+spec fn Window.holds(self, rain: Stretch, end: Int) -> Bool {
+  rain.start == @recent.first()?.start and rain.end == end and rain.micrometers == @micrometers
+}
