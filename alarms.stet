@@ -1,10 +1,12 @@
 // Watches all of one station's rain for its thresholds, whichever storm it fell in.
 
+import bytes { Bytes }
 import ./gauge { Interval }
 import ./history { announces }
 import ./window { Crossing, Period, Window }
 
 pub type Alarms { windows: List<Window> }
+pub Alarms is Bytes
 
 pub spec fn Alarms.periods(self) -> [Period] { @windows.map(window => window.period) }
 

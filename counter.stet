@@ -1,5 +1,6 @@
 // Follows one gauge's counter, and turns its readings into intervals that never overlap.
 
+import bytes { Bytes }
 import ./gauge { Interval, Sample, Time, ValidGauge, following_on, interval_between }
 
 // Once this many readings in a row have been held, nothing more is counted from the last good one.
@@ -53,6 +54,8 @@ pub type Counter {
       and last.time < suspect.time
       and @tips_from_last(suspect) is none
   }
+
+pub Counter is Bytes
 
 pub fn Counter.new(gauge: ValidGauge) -> Counter { Counter { gauge } }
 

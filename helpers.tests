@@ -1,4 +1,5 @@
 import ./gauge { Gauge }
+import ./raingauge { Network }
 import ./station { Settings }
 import ./window { Period }
 
@@ -33,4 +34,11 @@ pub const monsoon_settings = Settings {
     Period { length: 3600, thresholds: [30_000, 50_000] },
     Period { length: 86_400, counts_outages: true, thresholds: [100_000] },
   ],
+}
+
+// What a daemon has after it saves the network, exits and starts again.
+pub fn after_restart(network: Network) -> Network {
+  var fresh = Network.new()
+  _ = fresh.restore(network.save())
+  fresh
 }

@@ -6,10 +6,12 @@
 // A panic would abort the daemon.
 must not panic
 
+import bytes { Bytes }
 import ./counter {
   counts_in_full, is_faithful, keeps_its_place, remembers_fall, remembers_outage, settles_doubt,
   shuts_out_garbage,
 }
+import ./envelope { BadSave, contents_of, is_intact, is_other_version }
 import ./gauge { Gauge, Sample, Time, latest_time }
 import ./station {
   BadStation, Settings, Station, Update, cuts_at_dry_spells, hands_over_storm, ignores_repeats,
@@ -34,6 +36,7 @@ pub data UnknownStation { id: u64 }
 
 // Any number of stations, each with its own settings.
 pub type Network { stations: Map<u64, Station> }
+Network is Bytes
 
 // The tips in a station's open storm.
 spec fn Network.open_tips(self, id: u64) -> Int {
@@ -62,7 +65,7 @@ export fn Network.add_station(edit self, id: u64, settings: Settings) fails BadS
 }
 
 // Stops following a station, and returns its open storm, if it has one, so that no rain is lost.
-// Call it for each station before the daemon exits.
+// Before the daemon exits, either save the network or call this for each station.
 export fn Network.remove_station(edit self, id: u64) -> Storm? fails UnknownStation {
   claim @differs_only_at(old self, id) and not @stations.has(id)
   claim succeeds == (old @stations).has(id)
@@ -170,4 +173,64 @@ export fn Network.silent_stations(self, now: Int) -> List<Silence> {
 spec fn is_silent(station: Station, now: Int) -> Bool {
   last = station.counter.last else return true
   now > last.time + station.counter.gauge.max_silence
+}
+
+// Returns every station's number, settings and state, as bytes that `restore` takes, in any process
+// on any machine. It changes nothing, and closes no storm.
+export fn Network.save(self) -> List<u8> {
+  claim is_save_of(result, self)
+
+  envelope.wrap(bytes.encode(self))
+}
+
+// Adds a save's stations, each just as it was, and returns their numbers in ascending order. It
+// announces nothing and closes nothing, and a failure changes nothing.
+export fn Network.restore(edit self, save: [u8]) -> List<u64> fails BadSave {
+  // These hold for any bytes, even forged ones.
+  claim terminates
+  claim if fails { identical(self, old self) }
+  claim if not is_intact(save) {
+    if is_other_version(save) { fails BadSave.unknown_version(_) } else { fails BadSave.damaged }
+  }
+
+  claim if succeeds {
+    result.is_sorted() and every id: u64 {
+      if result.has(id) {
+        @stations.has(id) and not (old @stations).has(id)
+      } else {
+        identical(@stations.get(id), (old @stations).get(id))
+      }
+    }
+  }
+
+  // A true save is refused only for a station that's already there, and otherwise comes back whole.
+  claim every saved: Network {
+    if is_save_of(save, saved) {
+      if succeeds {
+        result.size == saved.stations.size and every id, station in saved.stations {
+          result.has(id) and @stations.get(id) == station
+        }
+      } else {
+        fails BadSave.already_added(id) and is_lowest_in_both(id, saved, old self)
+      }
+    }
+  }
+
+  restored = bytes.try_decode<Network>(envelope.unwrap(save)) else fail :damaged
+  ids = restored.stations.keys().sorted()
+  if ids.first_where(id => @stations.has(id)) is some(id) { fail :already_added(id) }
+
+  // They're added in the order that they were saved, so `silent_stations` keeps its order.
+  for id, station in take restored.stations { @stations[id] = station }
+  ids
+}
+
+spec fn is_save_of(save: [u8], network: Network) -> Bool {
+  is_intact(save) and bytes.spells(contents_of(save), network)
+}
+
+spec fn is_lowest_in_both(id: u64, one: Network, other: Network) -> Bool {
+  one.stations.has(id)
+    and other.stations.has(id)
+    and every each_id, _ in one.stations { each_id >= id or not other.stations.has(each_id) }
 }

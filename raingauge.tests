@@ -1,5 +1,5 @@
 import ./gauge { Gauge }
-import ./helpers { usual_gauge, usual_settings }
+import ./helpers { after_restart, usual_gauge, usual_settings }
 import ./window { Period }
 
 fn two_stations() -> Network {
@@ -119,6 +119,7 @@ test "the heaviest rain over the longest time still adds up" {
   network.add_station(1, Settings { gauge, dry_spell: Int.max_value(), periods })
   _ = network.report(1, 0, Int.max_value() - 1)
   _ = network.report(1, latest_time, tips - 1)
+  if each(false, true) { network = after_restart(network) }
   expect network.remove_station(1) is some(storm)
     and storm.micrometers == tips * 100_000
     and storm.peaks[0].wettest?.micrometers == storm.micrometers

@@ -1,6 +1,7 @@
 // Puts one station's readings through its counter, and the rain that they show into its alarms
 // and its storms.
 
+import bytes { Bytes }
 import ./alarms { Alarms }
 import ./counter { Counter, Verdict, takes_in_once }
 import ./gauge { BadGauge, Gauge, Interval, Sample, Time }
@@ -40,7 +41,11 @@ pub type Station {
   pub readonly cutter: Cutter,
   pub readonly alarms: Alarms,
 }
-  claim @cutter.is_at(@counter.time()) and @alarms.is_at(@counter.time())
+  // A restore tests these, and the claims on the types inside, so even a forged station meets them.
+  claim @cutter.is_at(@counter.time())
+  claim @alarms.is_at(@counter.time())
+
+pub Station is Bytes
 
 // Whether the open storm is the one that these intervals make.
 spec fn Station.storm_reflects(self, history: [Interval]) -> Bool {
@@ -215,4 +220,11 @@ pub spec fn shows_open_storm(station: Station, summary: Storm?, ending: Ending) 
       sums_up(summary, station.cutter.periods, history) and station.cutter.marks(summary, history)
     }
   }) and if summary is some(storm) { storm.ending == ending }
+}
+
+// A restored station equals the saved one, so the rules above go on from the same histories.
+pub proof fn keeps_its_history(saved: Station, restored: Station, history: [Interval]) {
+  require restored == saved
+  claim if saved.storm_reflects(history) { restored.storm_reflects(history) }
+  claim if saved.alarms_reflect(history) { restored.alarms_reflect(history) }
 }

@@ -1,5 +1,6 @@
 // Divides one station's rain into storms at its long dry spells.
 
+import bytes { Bytes }
 import ./gauge { Interval, Time, most_micrometers_per_second }
 import ./history { has_room_for_dry_spell, storm_with, sums_up }
 import ./window { Peak, Period, Window }
@@ -41,6 +42,8 @@ type OpenStorm {
   micrometers: Int = 0,
   gaps: List<Interval> = [],
 }
+
+pub OpenStorm is Bytes
 
 spec fn OpenStorm.periods(self) -> [Period] { @windows.map(window => window.period) }
 
@@ -119,6 +122,8 @@ pub type Cutter {
   open: OpenStorm? = none,
 }
 
+pub Cutter is Bytes
+
 // What holds of a cutter that has taken in the intervals up to `time`.
 pub spec fn Cutter.is_at(self, time: Int) -> Bool {
   spec dry_since = time - @dry_seconds
@@ -128,7 +133,8 @@ pub spec fn Cutter.is_at(self, time: Int) -> Bool {
     and (every period in @periods { period.is_valid() })
     and if @open is some(storm) {
       storm.is_at(time)
-        and storm.periods() == @periods
+        and storm.windows.size == @periods.size
+        and (every i, window in storm.windows { window.period == @periods[i] })
         and storm.last_rain.end <= dry_since
         and every gap in storm.gaps {
           (gap.change is :unchanged and gap.tips == 0) or gap.end <= dry_since

@@ -6,6 +6,7 @@
 
 part proofs/window
 
+import bytes { Bytes }
 import ./gauge { Interval, Time, most_micrometers_per_second }
 import ./history {
   alarms_due, as_alarms, depth_at, depth_left_out, ends_by, is_peak_of, is_rain_of, is_wettest,
@@ -50,18 +51,18 @@ pub type Window {
   wettest: Stretch? = none,
   micrometers_left_out: Int = 0,
 }
+  claim @micrometers == @recent.into_list().sum(rain => rain.micrometers)
+  claim is_in_order(@recent.into_list())
+
+pub Window is Bytes
 
 // What holds of a window that has been slid up to `time`.
 pub spec fn Window.is_at(self, time: Int) -> Bool {
-  spec recent = @recent.items()
-
   @period.is_valid()
-    and @micrometers == recent.sum(rain => rain.micrometers)
     and 0 <= @micrometers <= (@wettest?.micrometers else 0)
     and (@wettest is none or (@wettest is some(rain) and rain.end - rain.start <= @period.length))
     and 0 <= @micrometers_left_out <= most_micrometers_per_second * time - @micrometers
-    and is_in_order(recent)
-    and every rain in recent { time - @period.length <= rain.start < time }
+    and every rain in @recent.into_list() { time - @period.length <= rain.start < time }
 }
 
 // Whether the window is what taking in these intervals, up to `time`, should have made it.
@@ -80,11 +81,11 @@ spec fn stretches(intervals: [Interval]) -> [Stretch] {
   })
 }
 
-// Whether each stretch has rain, and the oldest comes first.
+// Whether each stretch has rain, and the oldest comes first. A restore runs this, so it compares
+// only neighbors, and not every pair.
 spec fn is_in_order(recent: [Stretch]) -> Bool {
-  every i, rain in recent {
-    rain.micrometers > 0 and every j in 0..i { recent[j].start <= rain.start }
-  }
+  (every rain in recent { rain.micrometers > 0 })
+    and every i in 1..recent.size { recent[i - 1].start <= recent[i].start }
 }
 
 pub fn Window.new(period: Period) -> Window {
@@ -167,12 +168,12 @@ pub fn Window.add(edit self, interval: Interval) -> List<Crossing> {
 fn Window.slide_to(edit self, end: Time) {
   spec all = old @recent.items()
   spec cutoff = end - old @period.length
-  proved require @micrometers == all.sum(rain => rain.micrometers) and is_in_order(all)
-  claim @micrometers == @recent.items().sum(rain => rain.micrometers)
   claim 0 <= @micrometers <= old @micrometers
   claim @recent.size <= all.size and @recent.items() == all[all.size - @recent.size..]
   claim every rain in @recent { rain.start >= cutoff }
   claim @recent.items() == all.filter(rain => rain.start >= cutoff)
+
+  proof oldest_first(all)
 
   while @recent.first() is some(oldest) and end - oldest.start > @period.length {
     invariant @recent.size <= all.size and @recent.items() == all[all.size - @recent.size..]

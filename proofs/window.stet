@@ -116,3 +116,10 @@ proof fn keeps_up(
 spec fn Window.holds(self, rain: Stretch, end: Int) -> Bool {
   rain.start == @recent.first()?.start and rain.end == end and rain.micrometers == @micrometers
 }
+
+proof fn oldest_first(recent: [Stretch]) {
+  require every i in 1..recent.size { recent[i - 1].start <= recent[i].start }
+  claim every i, rain in recent {
+    every j in 0..i { recent[j].start <= rain.start }
+  }
+}

@@ -1,7 +1,7 @@
 // Follows README.md's advice on replaying a log after the daemon restarts.
 
 import random
-import ../helpers { monsoon_settings }
+import ../helpers { after_restart, monsoon_settings }
 import ../raingauge { Network, Reading }
 import ../station { Update }
 
@@ -75,4 +75,17 @@ test "a replayed station goes on as if the daemon had never stopped" (seed: u64)
 test "the advice can spare most of a log" {
   var rng = random.new(1), network = new_network()
   expect replay_start(network.push_all(make_log(edit rng))) > 200
+}
+
+test "a station that's restored again and again answers as if it never had been" (seed: u64) {
+  set_time_limit(120s)
+  var rng = random.new(seed), unbroken = new_network(), restarted = new_network()
+  for reading in make_log(edit rng)[..100] {
+    if rng.below(4) == 0 { restarted = after_restart(restarted) }
+    expect restarted.silent_stations(reading.time) == unbroken.silent_stations(reading.time)
+    expect restarted.push(reading, reading.time) == unbroken.push(reading, reading.time)
+  }
+
+  expect restarted.save() == unbroken.save()
+  expect restarted.remove_station(1) == unbroken.remove_station(1)
 }
