@@ -183,6 +183,22 @@ export fn Network.save(self) -> List<u8> {
   envelope.wrap(bytes.encode(self))
 }
 
+// Returns a save that holds just one station. The station stays in the network, unchanged.
+export fn Network.save_station(self, id: u64) -> List<u8> fails UnknownStation {
+  claim succeeds == @stations.has(id)
+  claim if succeeds {
+    any alone: Network {
+      is_save_of(result, alone)
+        and alone.stations.size == 1
+        and identical(alone.stations.get(id), @stations.get(id))
+    }
+  }
+
+  var alone = Network.new()
+  alone.stations[id] = @stations.get(id) else fail UnknownStation { id }
+  alone.save()
+}
+
 // Adds a save's stations, each just as it was, and returns their numbers in ascending order. It
 // announces nothing and closes nothing, and a failure changes nothing.
 export fn Network.restore(edit self, save: [u8]) -> List<u64> fails BadSave {
