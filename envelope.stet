@@ -13,7 +13,8 @@ import crc { crc32, crc32_of, crc32_shows_change }
 
 const magic: [u8] = "RAINSAVE"
 
-// Raise this whenever a saved type changes, so that an older build doesn't call the save damaged.
+// Raise this whenever a saved type changes, so that an older build doesn't call the save damaged,
+// and go on reading the older versions.
 const version: u32 = 1
 
 const header_size = 20

@@ -1,0 +1,122 @@
+// Gives a restore bytes that pass the envelope's checks, but that this build didn't write.
+
+import codec
+import random
+import ../envelope { unwrap, wrap }
+import ../gauge { latest_time }
+import ../helpers { monsoon_settings }
+import ../raingauge { Network, Reading }
+
+// Station 1 has an open storm with gaps, a count before a fall, a disputed outage and a held
+// reading.
+fn eventful_network() -> Network {
+  var network = Network.new()
+  network.add_station(1, monsoon_settings)
+  for (minute, counter) in [
+    (0, 4000),
+    (15, 4040),
+    (30, 4062),
+    (45, 2),
+    (90, 2),
+    (90, 9),
+    (105, 31_000),
+  ] {
+    _ = network.push(Reading { station: 1, time: minute * 60, counter }, minute * 60)
+  }
+
+  network
+}
+
+// Restores forged contents beside station 7. Returns whether they were taken, once every call has
+// been tried on what they brought.
+fn survives(contents: [u8]) -> Bool {
+  var network = Network.new()
+  network.add_station(7, monsoon_settings)
+  before = network.save()
+
+  ids = network.restore(wrap(contents)) catch _ {
+    expect network.save() == before
+    return false
+  }
+
+  for station in ids {
+    for (time, counter) in [(0, 0), (7200, 12), (8100, 60), (90_000, 60), (latest_time, 65_535)] {
+      _ = network.push(Reading { station, time, counter }, time) catch _ { continue }
+      _ = network.open_storm(station)
+    }
+
+    _ = network.silent_stations(latest_time)
+    var other = Network.new()
+    expect other.restore(network.save_station(station)) == [station]
+    _ = network.remove_station(station)
+  }
+
+  expect network.save() == before
+  true
+}
+
+test "no forged byte brings down the daemon or disturbs another station" {
+  set_time_limit(120s)
+  contents = copy unwrap(eventful_network().save())
+  var taken = 0
+  for at in 0..contents.size {
+    for byte in [0, 1, 23, 31, 32, 224, contents[at] ^ 1, contents[at] ^ 128] {
+      var forged = copy contents
+      forged[at] = byte
+      if forged != contents and survives(forged) { taken += 1 }
+    }
+  }
+
+  // Otherwise the later calls would hardly have been tried.
+  expect taken > 200
+}
+
+test "nor do the largest and smallest numbers, in place of any value or count" {
+  set_time_limit(120s)
+  contents = copy unwrap(eventful_network().save())
+  largest: List<u8> = [255, 255, 255, 255, 255, 255, 255, 127]
+
+  // A value's first byte has its kind in three bits, and 24 to 31 in the rest if 1 to 8 bytes
+  // follow.
+  for at, first in contents {
+    rest = contents.slice(at + 1 + max(Int(first & 31) - 23, 0), contents.size) else continue
+    for head in [first | 31, 63] {
+      _ = survives(concat([contents[..at], [head], largest, rest]))
+    }
+  }
+}
+
+test "nor do several forged bytes at once" (seed: u64) {
+  var rng = random.new(seed), forged = copy unwrap(eventful_network().save())
+  for _ in 0..1 + rng.below(3) { forged[rng.below(forged.size)] = u8(rng.below(256)) }
+  _ = survives(forged)
+}
+
+test "contents that aren't a network are damaged" {
+  var network = Network.new()
+  expect network.restore(wrap(each("", "rain"))) fails :damaged
+}
+
+// Keep these bytes as they are. A daemon's state file has to outlast an upgrade.
+const first_version = """
+  5241494e53415645010000004102000000000000819a476201838f4207b26ef98764099715ba3cc29832a1a9a1f8bb19
+  de0f01828f42d8c6191879199c1882ca13b81500828f42d8c602198c0a0187bd0329100356735f156b72a769e90a1896
+  19d00719b0041a000001183c19f401828f42d8c60219181584fc0c8e0e97176fc1198c0aa303843eebb2c5b500e90198
+  3a19840300e902307550c319100e01ea01a08601001a80510188ca139e22f461cbb9cec08bc6f7cb7df31840a206ca13
+  241ff4612073f7cbafe902198c0a190807c0add819e8030000191815198c0ac0ce6100010086ca13241ff4612073f7cb
+  afe902198c0a190807c0add819e80300010019007da3050b04aa651c9cf7cbcdde6083241ff461f7cb1984030019204e
+  000083843eebb2c5b500e901983a198403a103241ff461f7cb198c0a19080719e80383241ff461f7cb198c0a0019007d
+  0019e80383843eebb2c5b500e902307550c319100ea303241ff461f7cb1984030019204e19080719840319f82a198c0a
+  19080719e80383241ff461f7cb198c0a0019007d0019007d83843eebb2c5b501ea01a08601001a805101196054817df3
+  a3050b04aa651c9cf7cbcdde6083241ff461f7cb1984030019204e000083843eebb2c5b500e901983a198403a103241f
+  f461f7cb198c0a19080719e80383241ff461f7cb198c0a0019007d0019e80383843eebb2c5b500e902307550c319100e
+  a303241ff461f7cb1984030019204e19080719840319f82a198c0a19080719e80383241ff461f7cb198c0a0019007d00
+  19007d83843eebb2c5b501ea01a08601001a805101d9de5069
+  """
+
+test "a save of the first version still restores" {
+  save = codec.from_hex(first_version.replace("\n", "")) else panic("it's hex")
+  var network = Network.new()
+  expect network.restore(save) == [1]
+  expect network.save() == eventful_network().save()
+}
