@@ -56,3 +56,4 @@ dist/ingest < hosts/c/monsoon.txt 2> dist/closed.err >&- || status=$?
 
 compile test_load
 dist/test_load 1000 120
+dist/test_load 10000 3  # That fills its longest period.

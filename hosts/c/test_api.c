@@ -115,8 +115,51 @@ static void test_bad_input(void) {
   raingauge_drop_Network(&network);
 }
 
+static raingauge_BadSave refusal(raingauge_Network *network, const uint8_t *data, size_t size) {
+  raingauge_U64ListOrBadSave ids = raingauge_Network_restore(network, (raingauge_Bytes){data, size});
+  EXPECT(ids.kind == raingauge_U64ListOrBadSave_failed);
+  return ids.failed;
+}
+
+static void test_save(void) {
+  raingauge_Network network;
+  start(&network);
+  report(&network, 0, 100);
+  report(&network, 300, 103);
+
+  raingauge_U8ListOrUnknownStation one = raingauge_Network_save_station(&network, 8);
+  EXPECT(one.kind == raingauge_U8ListOrUnknownStation_failed && one.failed.id == 8);
+  one = raingauge_Network_save_station(&network, STATION);
+  EXPECT(one.kind == raingauge_U8ListOrUnknownStation_ok);
+  raingauge_BadSave twice = refusal(&network, one.ok.data, one.ok.size);
+  EXPECT(twice.kind == raingauge_BadSave_already_added && twice.already_added == STATION);
+
+  EXPECT(refusal(&network, NULL, 0).kind == raingauge_BadSave_damaged);
+  EXPECT(refusal(&network, one.ok.data, one.ok.size - 1).kind == raingauge_BadSave_damaged);
+  one.ok.data[8] = 200;
+  raingauge_BadSave newer = refusal(&network, one.ok.data, one.ok.size);
+  EXPECT(newer.kind == raingauge_BadSave_unknown_version && newer.unknown_version == 200);
+  raingauge_drop_U8List(&one.ok);
+
+  raingauge_U8List save = raingauge_Network_save(&network);
+  raingauge_drop_Network(&network);
+  raingauge_Network_new(&network);
+  raingauge_U64ListOrBadSave ids =
+    raingauge_Network_restore(&network, (raingauge_Bytes){save.data, save.size});
+  raingauge_drop_U8List(&save);
+  EXPECT(ids.kind == raingauge_U64ListOrBadSave_ok && ids.ok.size == 1 && ids.ok.data[0] == STATION);
+  raingauge_drop_U64List(&ids.ok);
+
+  report(&network, 600, 105);
+  raingauge_Update dry = report(&network, 4200, 105);
+  EXPECT(dry.closed.is_some && dry.closed.value.tips == 5);
+  raingauge_drop_Update(&dry);
+  raingauge_drop_Network(&network);
+}
+
 int main(void) {
   test_counter();
   test_storm();
   test_bad_input();
+  test_save();
 }

@@ -1,11 +1,13 @@
 // Pushes a monsoon's worth of readings for a large network, and checks that every tip comes out in
-// a storm. The first argument is the number of stations, and the second the number of days.
+// a storm, though the network is saved and restored each week and at the end. The first argument is
+// the number of stations, and the second the number of days.
 #include <stdio.h>
 #include <stdlib.h>
+#include <time.h>
 
 #include "raingauge.h"
 
-enum { STEP = 300, COUNTER_SIZE = 65536 };
+enum { STEP = 300, WEEK = 7 * 86400, COUNTER_SIZE = 65536 };
 
 static int64_t thresholds[] = {10000, 50000};
 static raingauge_Period periods[] = {
@@ -49,6 +51,27 @@ static void report(raingauge_Network *network, uint64_t id, Site *site, int64_t 
   site->unreported = 0;
 }
 
+static double seconds_since(clock_t start) { return (double)(clock() - start) / CLOCKS_PER_SEC; }
+
+static void restart(raingauge_Network *network, uint64_t stations) {
+  clock_t start = clock();
+  raingauge_U8List save = raingauge_Network_save(network);
+  double saving = seconds_since(start);
+  raingauge_drop_Network(network);
+  raingauge_Network_new(network);
+
+  start = clock();
+  raingauge_U64ListOrBadSave ids =
+    raingauge_Network_restore(network, (raingauge_Bytes){save.data, save.size});
+  double restoring = seconds_since(start);
+  check(ids.kind == raingauge_U64ListOrBadSave_ok && ids.ok.size == stations, "a save restores");
+
+  printf("%zu bytes, saved in %.2f s and restored in %.2f s\n", save.size, saving, restoring);
+  check(saving < 5 && restoring < 5, "each takes a few seconds at most");
+  raingauge_drop_U64List(&ids.ok);
+  raingauge_drop_U8List(&save);
+}
+
 int main(int argc, char **argv) {
   check(argc == 3, "usage: test_load STATIONS DAYS");
   uint64_t stations = strtoull(argv[1], NULL, 10);
@@ -73,6 +96,7 @@ int main(int argc, char **argv) {
       if (luck != 0) report(&network, id, &sites[id], time);
       if (luck == 1) report(&network, id, &sites[id], time);
     }
+    if (time % WEEK == 0 || time == end) restart(&network, stations);
   }
 
   for (uint64_t id = 0; id < stations; id++) {
