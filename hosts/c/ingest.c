@@ -1,11 +1,19 @@
 // A small stand-in for the ingest daemon. It reads lines of "STATION TIME COUNTER" from standard
 // input, and prints what the library makes of them. Lines that begin with # are skipped.
+//
+// Its optional argument is the path of a state file, which carries its storms from run to run.
 #include <errno.h>
+#include <fcntl.h>
 #include <inttypes.h>
+#include <libgen.h>
+#include <limits.h>
+#include <signal.h>
 #include <stdio.h>
 #include <stdlib.h>
 #include <string.h>
+#include <sys/stat.h>
 #include <time.h>
+#include <unistd.h>
 
 #include "raingauge.h"
 
@@ -132,14 +140,133 @@ static bool parse_reading(char *line, raingauge_Reading *reading) {
   return true;
 }
 
-int main(void) {
+// Says why the last call failed, and returns false.
+static bool complain(const char *action, const char *path) {
+  fprintf(stderr, "can't %s %s: %s\n", action, path, strerror(errno));
+  return false;
+}
+
+static bool restore_bytes(raingauge_Network *network, const char *path, raingauge_Bytes save) {
+  raingauge_U64ListOrBadSave ids = raingauge_Network_restore(network, save);
+  if (ids.kind == raingauge_U64ListOrBadSave_ok) {
+    raingauge_drop_U64List(&ids.ok);
+    return true;
+  }
+
+  // The network is empty, so it can't already have a station.
+  if (ids.failed.kind == raingauge_BadSave_unknown_version) {
+    fprintf(stderr, "can't restore %s: unknown version %" PRIu32 "\n", path,
+            ids.failed.unknown_version);
+  } else {
+    fprintf(stderr, "can't restore %s: it's damaged, or isn't a save\n", path);
+  }
+  return false;
+}
+
+// Only a file that doesn't exist means a fresh start. Any other would be overwritten at the end.
+static bool restore_state(raingauge_Network *network, const char *path) {
+  FILE *file = fopen(path, "rb");
+  if (file == NULL) return errno == ENOENT || complain("read", path);
+
+  // Asking for one byte more than the file has shows an error even if its size is 0.
+  struct stat status;
+  uint8_t *data = fstat(fileno(file), &status) == 0 ? malloc(status.st_size + 1) : NULL;
+  size_t size = data != NULL ? fread(data, 1, status.st_size + 1, file) : 0;
+  bool is_restored = data != NULL && !ferror(file)
+    ? restore_bytes(network, path, (raingauge_Bytes){data, size})
+    : complain("read", path);
+
+  free(data);
+  fclose(file);
+  return is_restored;
+}
+
+// The permissions of the file that's there, or else the usual ones for a new file.
+static mode_t mode_for(const char *path) {
+  struct stat status;
+  if (stat(path, &status) == 0) return status.st_mode & 0777;
+
+  mode_t mask = umask(0);
+  umask(mask);
+  return 0666 & ~mask;
+}
+
+// Writes all of the bytes to the disk, and closes the file.
+static bool write_whole(int file, mode_t mode, raingauge_U8List save) {
+  bool is_written = fchmod(file, mode) == 0;
+  for (size_t done = 0; is_written && done < save.size;) {
+    ssize_t count = write(file, save.data + done, save.size - done);
+    is_written = count > 0;
+    if (is_written) done += count;
+  }
+  is_written = is_written && fsync(file) == 0;
+  return close(file) == 0 && is_written;
+}
+
+// Writes a new file beside the old one and renames it, so that the path always has a whole save.
+static bool save_state(const raingauge_Network *network, const char *path) {
+  char target[PATH_MAX], temporary[PATH_MAX + sizeof ".XXXXXX"];
+  if (realpath(path, target) != NULL) path = target;  // A link is followed, and not replaced.
+  snprintf(temporary, sizeof temporary, "%s.XXXXXX", path);
+  int file = mkstemp(temporary);
+  if (file < 0) return complain("save", path);
+
+  raingauge_U8List save = raingauge_Network_save(network);
+  bool is_saved = (write_whole(file, mode_for(path), save) && rename(temporary, path) == 0) ||
+                  complain("save", path);
+  raingauge_drop_U8List(&save);
+  if (!is_saved) {
+    unlink(temporary);
+    return false;
+  }
+
+  // The old file is gone by now, so this can only warn. A power cut would at worst bring it back.
+  int folder = open(dirname(temporary), O_RDONLY);
+  if (folder < 0 || fsync(folder) != 0) complain("sync the folder of", path);
+  if (folder >= 0) close(folder);
+  return true;
+}
+
+// If the output is a file, its alarms have to reach the disk before a save says that they're done.
+static bool sync_output(void) {
+  struct stat status;
+  bool is_file = fstat(STDOUT_FILENO, &status) == 0 && S_ISREG(status.st_mode);
+  return (fflush(stdout) == 0 && (!is_file || fsync(STDOUT_FILENO) == 0)) ||
+         complain("write", "the output");
+}
+
+// Without a state file, storms that are still open would otherwise never be reported.
+static void cut_storms_short(raingauge_Network *network) {
+  for (uint64_t id = 1; id <= STATIONS; id++) {
+    raingauge_StormOrNoneOrUnknownStation last = raingauge_Network_remove_station(network, id);
+    if (last.kind != raingauge_StormOrNoneOrUnknownStation_ok) abort();
+    if (last.ok.is_some) print_storm(id, &last.ok.value);
+    raingauge_drop_StormOrNone(&last.ok);
+  }
+}
+
+int main(int argc, char **argv) {
+  if (argc > 2) {
+    fputs("usage: ingest [STATE_FILE]\n", stderr);
+    return 1;
+  }
+
+  const char *state_path = argc == 2 ? argv[1] : NULL;
   setvbuf(stdout, NULL, _IOLBF, 0);  // An alarm mustn't wait in a pipe's buffer.
 
   raingauge_Network network;
   raingauge_Network_new(&network);
+  if (state_path != NULL) {
+    // A closed pipe or a file that's too large is then a failed write, and not a kill.
+    signal(SIGPIPE, SIG_IGN);
+    signal(SIGXFSZ, SIG_IGN);
+    if (!restore_state(&network, state_path)) return 1;
+  }
+
   for (uint64_t id = 1; id <= STATIONS; id++) {
     raingauge_NothingOrBadStation added = raingauge_Network_add_station(&network, id, &settings);
-    if (added.kind != raingauge_NothingOrBadStation_ok) {
+    if (added.kind != raingauge_NothingOrBadStation_ok &&
+        added.failed.kind != raingauge_BadStation_already_added) {
       fprintf(stderr, "can't add station %" PRIu64 "\n", id);
       return 1;
     }
@@ -166,17 +293,16 @@ int main(void) {
     raingauge_drop_Update(&result.ok);
   }
   free(line);
+  if (state_path == NULL) cut_storms_short(&network);
 
-  // Storms that are still open would otherwise never be reported.
-  for (uint64_t id = 1; id <= STATIONS; id++) {
-    raingauge_StormOrNoneOrUnknownStation last = raingauge_Network_remove_station(&network, id);
-    if (last.kind != raingauge_StormOrNoneOrUnknownStation_ok) abort();
-    if (last.ok.is_some) print_storm(id, &last.ok.value);
-    raingauge_drop_StormOrNone(&last.ok);
-  }
-  raingauge_drop_Network(&network);
-
-  if (ferror(stdin)) perror("can't read the readings");
+  // A line that's too long for memory ends the input early, but may set no error.
+  bool is_unread = ferror(stdin) || (state_path != NULL && !ferror(stdout) && !feof(stdin));
+  if (is_unread) perror("can't read the readings");
   if (ferror(stdout)) fputs("can't write the output\n", stderr);
-  return ferror(stdin) || ferror(stdout) ? 1 : 0;
+
+  // After a failure the old file stands, so that the same readings can be run again.
+  bool is_done = !is_unread && !ferror(stdout);
+  if (is_done && state_path != NULL) is_done = sync_output() && save_state(&network, state_path);
+  raingauge_drop_Network(&network);
+  return is_done ? 0 : 1;
 }

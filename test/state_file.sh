@@ -1,0 +1,96 @@
+#!/bin/sh
+# Runs hosts/c/ingest.c with a state file. It runs in the package's folder.
+set -eu
+
+# test/hosts.sh runs at the same time, so this has a build of its own.
+work=dist/state_file
+rm -rf "$work"
+stet build --lib c raingauge.stet -o "$work/c"
+cc -O2 -Wall -Wextra -Werror -iquote "$work/c" hosts/c/ingest.c "$work/c/libraingauge.a" -pthread \
+  -o "$work/ingest"
+cp hosts/c/monsoon.txt hosts/c/monsoon.expected "$work"
+cd "$work"
+
+fail() { echo "failed: $1"; exit 1; }
+
+# It prints what it does without one, apart from the two storms that were cut short.
+sed '/cut short/,$d' monsoon.expected > expected
+./ingest whole < monsoon.txt > out
+diff expected out
+
+# The readings can be split after any line.
+sed 's/^line [0-9]*/line/' expected > unnumbered
+for line in $(seq 0 "$(wc -l < monsoon.txt)"); do
+  rm -f state
+  head -n "$line" monsoon.txt | ./ingest state > out
+  tail -n "+$((line + 1))" monsoon.txt | ./ingest state >> out
+  sed 's/^line [0-9]*/line/' out | diff unnumbered - || fail "split after line $line"
+  cmp whole state
+done
+
+# Runs a command that has to exit with 1 and say why, and leave the folder `kept` as it was.
+expect_failure() {
+  rm -rf before
+  cp -R kept before
+  status=0
+  why=$(eval "$2" 2>&1 > out) || status=$?
+  [ "$status" = 1 ] || fail "exit code $status from $2"
+  case $why in *"$1"*) ;; *) fail "'$why' from $2" ;; esac
+  diff -r before kept || fail "files were changed by $2"
+}
+
+# A file that's refused or can't be read stops the run before its first reading.
+expect_no_readings() {
+  expect_failure "$1" "./ingest $2 < monsoon.txt"
+  [ ! -s out ] || fail "readings were taken with $2"
+}
+
+mkdir kept kept/folder
+head -c "$(($(wc -c < whole) - 1))" whole > kept/short
+: > kept/empty
+printf 'RAINSAVE\002\000\000\000' > kept/newer
+expect_no_readings damaged kept/short
+expect_no_readings damaged kept/empty
+expect_no_readings 'unknown version 2' kept/newer
+expect_no_readings "can't read" kept/folder
+expect_no_readings "can't read" kept/short/state
+
+# If the input, the output or the save fails, the old file stands, and no new one is made.
+head -n 5 monsoon.txt | ./ingest kept/state > first
+tail -n +6 monsoon.txt > rest
+mkfifo pipe
+for state in kept/state kept/new; do
+  expect_failure "can't read" "./ingest $state < kept/folder"
+  expect_failure "can't write" "./ingest $state < rest >&-"
+  expect_failure "can't write" "./ingest $state < rest > /dev/full"
+  expect_failure "can't write" "exec 3<> pipe 4> pipe 3<&-; ./ingest $state < rest >&4"
+  expect_failure "can't save" "ulimit -f 1; ./ingest $state < rest > /dev/null"
+done
+expect_failure "can't save" './ingest kept/missing/state < rest'
+
+# So does it if the run is killed, here once it has announced an alarm.
+cp kept/state old
+mkfifo alarms
+./ingest kept/state < pipe > alarms &
+exec 3> pipe 4< alarms
+cat rest >&3
+grep -q ALARM <&4
+kill -9 $!
+wait $! 2> /dev/null || true
+exec 3>&- 4<&-
+cmp old kept/state
+
+# The same readings can then be run again, and no alarm is lost. The new file takes the old one's
+# place and permissions, and the old one is never written to, so a kill can't leave half of either.
+chmod 640 kept/state
+ln kept/state same_file
+ln -s kept/state link
+./ingest link < rest > out
+cat first out | sed 's/^line [0-9]*/line/' | diff unnumbered -
+cmp whole kept/state
+cmp old same_file
+[ -L link ] && ls -l kept/state | grep -q '^-rw-r-----' || fail 'the link or permissions were lost'
+
+# Its own stations are added if the file lacks them. This is an empty network's save.
+printf 'RAINSAVE\1\0\0\0\4\0\0\0\0\0\0\0\201\232\107\140\5\235\275\327' > state
+./ingest state < monsoon.txt | diff expected -
