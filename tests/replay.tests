@@ -1,4 +1,4 @@
-// Follows README.md's advice on replaying a log after the daemon restarts.
+// Follows README.md's advice on saves and on replaying a log after the daemon restarts.
 
 import random
 import ../helpers { after_restart, monsoon_settings }
@@ -88,4 +88,16 @@ test "a station that's restored again and again answers as if it never had been"
 
   expect restarted.save() == unbroken.save()
   expect restarted.remove_station(1) == unbroken.remove_station(1)
+}
+
+test "a save and the log since then recover from a crash" (seed: u64) {
+  set_time_limit(120s)
+  var rng = random.new(seed), unbroken = new_network()
+  log = make_log(edit rng)
+  saved_at = rng.below(log.size)
+  _ = unbroken.push_all(log[..saved_at])
+
+  var recovered = after_restart(unbroken)
+  expect recovered.push_all(log[saved_at..]) == unbroken.push_all(log[saved_at..])
+  expect recovered.save() == unbroken.save()
 }

@@ -5,6 +5,7 @@ import ../gauge { Gauge }
 import ../helpers { after_restart, monsoon_gauge, monsoon_settings }
 import ../raingauge { Network, Reading, Silence, UnknownStation }
 import ../station { Settings, Update }
+import ../window { Period }
 
 fn network_of(ids: [u64]) -> Network {
   var network = Network.new()
@@ -101,6 +102,18 @@ test "a save doesn't grow with the storms that have closed" {
   }
 
   expect sizes[119] < 2 * sizes[2]
+}
+
+// A restore that compared each stretch of rain or each period with every other would time out.
+test "a very large station is restored in time" {
+  set_time_limit(120s)
+  (period_count, readings) = each((1, 200_000), (100_000, 2))
+  periods = List.filled(period_count, Period { length: 1_000_000_000, thresholds: [1] })
+  var network = Network.new()
+  network.add_station(1, Settings { ..monsoon_settings, periods })
+  for minute in 0..readings { _ = network.report(1, minute, minute % 65_536) }
+
+  expect after_restart(network).open_storm(1) == network.open_storm(1)
 }
 
 test "a station that moves to another daemon reports its storm once" {
