@@ -98,10 +98,5 @@ pub proof fn notices_any_changed_byte(save: [u8], at: Int, byte: u8) {
   claim is_other_version(save.with_item_at(at, byte)) == (8 <= at < 12)
 
   spec end = save.size - 4
-  if at < end {
-    crc32_shows_change(0, save[..end], at, byte)
-    prove save.with_item_at(at, byte)[..end] == save[..end].with_item_at(at, byte)
-  } else {
-    prove save.with_item_at(at, byte)[..end] == save[..end]
-  }
+  if at < end { crc32_shows_change(0, save[..end], at, byte) }
 }

@@ -101,7 +101,6 @@ fn OpenStorm.add(edit self, interval: Interval, dry_spell: Int) {
         and each_window.period == periods[i]
     }
 
-    invariant every i in at..@windows.size { identical(@windows[i], before.windows[i]) }
     invariant every history: [Interval] {
       if before.has_peaks_of(history, interval.start) {
         every i in 0..at { @windows[i].reflects(history + [interval], interval.end) }
