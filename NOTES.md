@@ -1,7 +1,11 @@
 # Notes
 
 ## Open questions about the spec
-None.
+- **Is it enough that an older save's period with no thresholds starts from its open storm's rain?** A save
+  from before thresholds could be changed kept no closed storm's rain for such a period. So if it's longer
+  than the dry spell, and is given thresholds while that rain is still inside it, it counts too little, and
+  an alarm can be late or missed. That's the one exception to rule 6, and it's over a period's length after
+  the save. The ticket has no refusal for it, so the change is accepted.
 
 ## Rules that must always hold
 1. Every accepted tip counts in exactly one storm, however many restarts of the daemon that storm spans.
@@ -21,6 +25,8 @@ None.
 9. A restored station answers every later call exactly as the saved one would have.
 10. A refused restore changes nothing, and no bytes bring down the daemon or disturb another station.
     Forged ones may give wrong rain, but never a crash, a hang or memory out of proportion to their size.
+11. Changing thresholds closes no storm, and changes nothing in any storm's summary.
+12. A refused change of thresholds changes nothing, and no change disturbs another station.
 
 ## Other rules
 The figures are for the settings of hosts/c/ingest.c, unless they say otherwise.
@@ -69,6 +75,12 @@ The figures are for the settings of hosts/c/ingest.c, unless they say otherwise.
 - The caller says which periods are short. A period leaves out all of an outage's rain, unless it sets
   `counts_outages`. Then it counts that rain only while the whole outage lies inside it.
 - A threshold is announced each time that the period's total rises to it from below.
+- A change replaces one period's thresholds with any list that a new station could have, from the next
+  reading on. It returns those that the period's rain had reached at the last good reading, however old
+  that is, in the list's order and with its repeats. They aren't announced until the rain has dropped below
+  them and risen again. That rain is all that the period may count, even if it had no thresholds.
+- A change is refused for an unknown station, then for a position that has no period, as a negative one
+  hasn't, and then for the first threshold that's out of range, whose index it gives.
 - Tips since a restart count toward short periods, as long as no report was missed.
 - Only a reading closes a storm, and never the clock, so a dead station's storm stays open until the
   station reports or is removed.
@@ -81,7 +93,8 @@ The figures are for the settings of hosts/c/ingest.c, unless they say otherwise.
 - Each gap is reported when it ends, in a storm or not. A storm's summary also lists those from its
   start to its close, dry ones included.
 - Saving changes nothing and closes no storm. A save doesn't grow with closed storms whose rain has left
-  the longest period.
+  the longest period. It has each period's latest thresholds, and saves from before those could be changed
+  still restore.
 - Restoring adds all of a save's stations or none, and returns their numbers in ascending order. It
   announces nothing and closes nothing. The next reading judges the time that the daemon was down.
 - A restore is refused if the bytes are damaged or of an unknown version, and only then for a station
