@@ -5,6 +5,8 @@ import ./gauge { Interval }
 import ./history { announces }
 import ./window { Crossing, Period, Window }
 
+// There's a window for each period, in order. One with no thresholds is followed too, since it may
+// be given some while a closed storm's rain is still inside it.
 pub type Alarms { windows: List<Window> }
 pub Alarms is Bytes
 
@@ -21,9 +23,24 @@ pub spec fn Alarms.reflects(self, history: [Interval], time: Int) -> Bool {
 }
 
 pub fn Alarms.new(periods: [Period]) -> Alarms {
-  // A period with nothing to announce would keep days of rain for no one.
-  watched = periods.filter(period => not period.thresholds.is_empty())
-  Alarms { windows: watched.map(period => Window.new(period)) }
+  Alarms { windows: periods.map(period => Window.new(period)) }
+}
+
+pub fn Alarms.follows(self, periods: [Period]) -> Bool {
+  @windows.size == periods.size and every i, window in @windows { window.period == periods[i] }
+}
+
+// Takes a spare window for each of the station's periods, and uses those that it has none for.
+pub fn Alarms.fill_in(edit self, take spares: List<Window>) {
+  var next = 0
+  for edit window in spares {
+    if @windows.get(next) is some(own) and own.period == window.period {
+      window = copy own
+      next += 1
+    }
+  }
+
+  @windows = spares
 }
 
 // Takes in the interval that follows the last one, and returns the thresholds that it crosses.

@@ -232,9 +232,11 @@ export fn Network.restore(edit self, save: [u8]) -> List<u64> fails BadSave {
     }
   }
 
-  restored = bytes.try_decode<Network>(envelope.unwrap(save)) else fail :damaged
+  var restored = bytes.try_decode<Network>(envelope.unwrap(save)) else fail :damaged
   ids = restored.stations.keys().sorted()
   if ids.first_where(id => @stations.has(id)) is some(id) { fail :already_added(id) }
+
+  for _, edit station in restored.stations { station.follow_every_period() }
 
   // They're added in the order that they were saved, so `silent_stations` keeps its order.
   for id, station in take restored.stations { @stations[id] = station }

@@ -79,6 +79,12 @@ pub fn Station.push(edit self, sample: Sample) -> Update {
   Update { verdict, interval, crossings, closed: @cutter.close_if_dry() }
 }
 
+// Older saves have no alarms for a period with no thresholds, so it starts from the open storm's
+// rain.
+pub fn Station.follow_every_period(edit self) {
+  if not @alarms.follows(@cutter.periods) { @alarms.fill_in(@cutter.windows()) }
+}
+
 // The ranges that the header gives, written out again so that they don't come from the checks.
 pub spec fn is_allowed(settings: Settings) -> Bool {
   spec gauge = settings.gauge
@@ -105,7 +111,7 @@ pub spec fn starts_afresh(station: Station, settings: Settings) -> Bool {
     and station.cutter.periods == settings.periods
     and station.cutter.dry_seconds == 0
     and station.storm_reflects([])
-    and station.alarms.periods() == settings.periods.filter(period => period.thresholds.size > 0)
+    and station.alarms.periods() == settings.periods
     and station.alarms_reflect([])
 }
 

@@ -216,6 +216,12 @@ pub fn Cutter.close_if_dry(edit self) -> Storm? {
   closed
 }
 
+// Returns a window for each period, with just the open storm's rain, if there's any.
+pub fn Cutter.windows(self) -> List<Window> {
+  storm = @open else return @periods.map(period => Window.new(period))
+  storm.windows
+}
+
 // Describes the storm that's open, if there is one.
 pub fn Cutter.summary(self, ending: Ending) -> Storm? {
   claim every history: [Interval], time: Time {

@@ -1,0 +1,68 @@
+// Restores a save from before thresholds could be changed, when alarms followed only the periods
+// that had some.
+
+import codec
+import ../helpers { after_restart, monsoon_settings }
+import ../raingauge { Network, Reading }
+import ../station { Settings, Update }
+import ../window { Period }
+
+// What that build saved of `unbroken_network`. Keep these bytes as they are.
+const older_save = """
+  5241494e53415645010000004f02000000000000819a476401838f4207b26ef98764099715ba3cc29832a1a9a1f8bbe0
+  00e0e00087bd0329100356735f156b72a769e90a189619d00719b0041a000001183c19f401828f42d8c619401019a893
+  84fc0c8e0e97176fc100a303843eebb2c5b5004019080701ea01905f010019c0a801401a80510188ca139e22f461cbb9
+  cec08bc6f7cb7df318286019a08c86ca13241ff4612073f7cbafe91419a893192490c0828f19102700000019204ea305
+  0b04aa651c9cf7cbcddea203241ff461f7cb19249019a08c19102719a89319249019102783241ff461f7cb19a89319a0
+  8c19204e0019204e83843eebb2c5b50040190807a203241ff461f7cb19249019a08c19102719a8931924901910278324
+  1ff461f7cb19a89319a08c19204e0019204e83843eebb2c5b501ea01905f010019c0a8a203241ff461f7cb19249019a0
+  8c19102719a89319249019102783241ff461f7cb19a89319a08c19204e0019204e83843eebb2c5b501401a8051011960
+  54817df3a1050b04aa651c9cf7cbcddea303241ff461f7cb19302a001960ea19249019a08c19102719a8931924901910
+  2783241ff461f7cb19a893001a803801001a80380183843eebb2c5b501ea01905f010019c0a802838f4207b26ef98764
+  099715ba3cc29832a1a9a1f8bbe000e0e00087bd0329100356735f156b72a769e90a189619d00719b0041a000001183c
+  19f401e084fc0c8e0e97176fc100a303843eebb2c5b5004019080701ea01905f010019c0a801401a805101e019605481
+  7df3a1050b04aa651c9cf7cbcdde60e0000083843eebb2c5b501ea01905f010019c0a857060879
+  """
+
+// Station 1 is 20 mm into a storm at 10:30, after one of 60 mm. Station 2 has never reported.
+fn unbroken_network() -> Network {
+  periods: List<Period> = [
+    Period { length: 1800 },
+    Period { length: 43_200, counts_outages: true, thresholds: [90_000] },
+    Period { length: 86_400, counts_outages: true },
+  ]
+
+  var network = Network.new()
+  for id in [u64(1), 2] {
+    network.add_station(id, Settings { ..monsoon_settings, periods })
+  }
+
+  for (minute, counter) in [(0, 4000), (180, 4120), (600, 4120), (615, 4140), (630, 4160)] {
+    _ = network.report(minute, counter)
+  }
+
+  network
+}
+
+fn restored_network() -> Network {
+  var network = Network.new()
+  save = codec.from_hex(older_save.replace("\n", "")) else panic("it's hex")
+  expect network.restore(save) == [1, 2]
+  if each(false, true) { after_restart(network) } else { network }
+}
+
+fn Network.report(edit self, minute: Int, counter: Int) -> Update {
+  @push(Reading { station: 1, time: minute * 60, counter }, minute * 60)
+}
+
+test "an older save's station goes on, and its alarms still count a closed storm" {
+  var restored = restored_network(), unbroken = unbroken_network()
+  update = restored.report(645, 4180)
+  expect update.crossings.map(alarm => (alarm.length, alarm.rain.micrometers)) == [(43_200, 90_000)]
+  expect update == unbroken.report(645, 4180)
+  expect restored.report(1005, 4180) == unbroken.report(1005, 4180)
+}
+
+test "an older save's station that has had no rain is just like a new one" {
+  expect restored_network().save_station(2) == unbroken_network().save_station(2)
+}
