@@ -43,6 +43,16 @@ pub fn Alarms.fill_in(edit self, take spares: List<Window>) {
   @windows = spares
 }
 
+pub fn Alarms.has_period(self, position: Int) -> Bool { 0 <= position < @windows.size }
+
+// Replaces one period's thresholds, and returns the new ones that its rain has already reached.
+pub fn Alarms.set_thresholds(edit self, position: Int, thresholds: [Int]) -> List<Int> {
+  proved require @has_period(position)
+
+  @windows[position].set_thresholds(thresholds)
+  @windows[position].reached()
+}
+
 // Takes in the interval that follows the last one, and returns the thresholds that it crosses.
 pub fn Alarms.add(edit self, interval: Interval) -> List<Crossing> {
   proved require interval.is_sound() and @is_at(interval.start)

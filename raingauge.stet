@@ -14,8 +14,8 @@ import ./counter {
 import ./envelope { BadSave, contents_of, is_intact, is_other_version }
 import ./gauge { Gauge, Sample, Time, latest_time }
 import ./station {
-  BadStation, Settings, Station, Update, cuts_at_dry_spells, hands_over_storm, ignores_repeats,
-  is_allowed, raises_alarms, records_history, shows_open_storm, starts_afresh,
+  BadStation, BadThresholds, Settings, Station, Update, cuts_at_dry_spells, hands_over_storm,
+  ignores_repeats, is_allowed, raises_alarms, records_history, shows_open_storm, starts_afresh,
 }
 import ./storm { Storm }
 
@@ -74,6 +74,16 @@ export fn Network.remove_station(edit self, id: u64) -> Storm? fails UnknownStat
 
   station = @stations.swap_remove(id) else fail UnknownStation { id }
   station.cutter.summary(:cut_short)
+}
+
+// Replaces the thresholds of the period at `position`, from 0, in the station's settings. Returns
+// the new ones that its rain had already reached at the last good reading, in their order. No
+// reading announces those until the rain has dropped below them. The list is copied, no storm is
+// affected, and a failure changes nothing.
+export fn Network.set_thresholds(edit self, id: u64, position: Int, thresholds: [Int]) -> List<Int>
+    fails BadThresholds {
+  edit station = @stations.get(id) else fail :unknown_station
+  station.set_thresholds(position, thresholds)
 }
 
 // Returns the station's open storm as it stands, if it has one.

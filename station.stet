@@ -25,6 +25,14 @@ pub type BadStation =
   // The index of a period that's out of range.
   | period(Size)
 
+// Why a period's thresholds weren't changed. It's the first of these that applies.
+pub type BadThresholds =
+  | unknown_station
+  // The station has no period at that position.
+  | unknown_period
+  // The index of the first threshold that's out of range.
+  | threshold(Size)
+
 // All that one reading brought.
 pub data Update {
   verdict: Verdict,
@@ -77,6 +85,16 @@ pub fn Station.push(edit self, sample: Sample) -> Update {
   crossings = @alarms.add(interval)
   @cutter.add(interval)
   Update { verdict, interval, crossings, closed: @cutter.close_if_dry() }
+}
+
+pub fn Station.set_thresholds(edit self, position: Int, thresholds: [Int]) -> List<Int>
+    fails BadThresholds {
+  // The two only disagree in an older save, before `follow_every_period`.
+  if not (@alarms.has_period(position) and position < @cutter.periods.size) { fail :unknown_period }
+  if thresholds.find_where(depth => depth < 1) is some(index) { fail :threshold(index) }
+
+  @cutter.set_thresholds(position, thresholds)
+  @alarms.set_thresholds(position, thresholds)
 }
 
 // Older saves have no alarms for a period with no thresholds, so it starts from the open storm's

@@ -216,6 +216,15 @@ pub fn Cutter.close_if_dry(edit self) -> Storm? {
   closed
 }
 
+// No summary depends on thresholds. This only keeps the old ones out of memory and out of saves.
+pub fn Cutter.set_thresholds(edit self, position: Int, thresholds: [Int]) {
+  proved require 0 <= position < @periods.size
+  proved require if @open is some(storm) { storm.windows.size == @periods.size }
+
+  @periods[position].thresholds = thresholds
+  if edit @open is some(storm) { storm.windows[position].set_thresholds(thresholds) }
+}
+
 // Returns a window for each period, with just the open storm's rain, if there's any.
 pub fn Cutter.windows(self) -> List<Window> {
   storm = @open else return @periods.map(period => Window.new(period))

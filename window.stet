@@ -190,6 +190,13 @@ fn Period.can_count(self, interval: Interval) -> Bool {
   interval.end - interval.start <= @length and (@counts_outages or not interval.is_outage)
 }
 
+pub fn Window.set_thresholds(edit self, thresholds: [Int]) { @period.thresholds = thresholds }
+
+// Returns the thresholds that the period's rain is at or above.
+pub fn Window.reached(self) -> List<Int> {
+  @period.thresholds.filter(threshold => threshold <= @micrometers)
+}
+
 pub fn Window.peak(self) -> Peak {
   claim every history: [Interval], time: Time {
     if @reflects(history, time) { is_peak_of(result, @period, history) }

@@ -66,3 +66,20 @@ test "an older save's station goes on, and its alarms still count a closed storm
 test "an older save's station that has had no rain is just like a new one" {
   expect restored_network().save_station(2) == unbroken_network().save_station(2)
 }
+
+test "an older save's periods keep their positions, and have their rain when given thresholds" {
+  var network = restored_network()
+  expect network.set_thresholds(1, 0, [20_000, 20_001]) == [20_000]
+  expect network.set_thresholds(1, 1, [80_000, 80_001]) == [80_000]
+  expect network.set_thresholds(1, 3, []) fails :unknown_period
+  expect network.report(645, 4190).crossings.map(alarm => (alarm.length, alarm.threshold))
+    == [(1800, 20_001), (43_200, 80_001)]
+}
+
+test "a period that had no thresholds lacks only the storms that closed before an older save" {
+  var network = restored_network()
+  expect network.report(990, 4160).closed?.micrometers == 20_000
+
+  // The save doesn't have the 60 mm for this period. See NOTES.md.
+  expect network.set_thresholds(1, 2, [20_000, 20_001]) == [20_000]
+}

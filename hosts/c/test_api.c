@@ -157,9 +157,49 @@ static void test_save(void) {
   raingauge_drop_Network(&network);
 }
 
+static raingauge_IntListOrBadThresholds set_thresholds(raingauge_Network *network, uint64_t id,
+                                                       int64_t position, int64_t *list,
+                                                       size_t size) {
+  return raingauge_Network_set_thresholds(network, id, position, (raingauge_IntSlice){list, size});
+}
+
+static void test_thresholds(void) {
+  raingauge_Network network;
+  start(&network);
+  report(&network, 0, 100);
+  report(&network, 300, 110);
+
+  int64_t list[] = {3000, 2000, 0};
+  raingauge_IntListOrBadThresholds set = set_thresholds(&network, 8, -1, list, 3);
+  EXPECT(set.kind == raingauge_IntListOrBadThresholds_failed);
+  EXPECT(set.failed.kind == raingauge_BadThresholds_unknown_station);
+  set = set_thresholds(&network, STATION, -1, list, 3);
+  EXPECT(set.kind == raingauge_IntListOrBadThresholds_failed);
+  EXPECT(set.failed.kind == raingauge_BadThresholds_unknown_period);
+  set = set_thresholds(&network, STATION, 1, list, 3);
+  EXPECT(set.kind == raingauge_IntListOrBadThresholds_failed);
+  EXPECT(set.failed.kind == raingauge_BadThresholds_threshold && set.failed.threshold == 2);
+
+  set = set_thresholds(&network, STATION, 0, NULL, 0);
+  EXPECT(set.kind == raingauge_IntListOrBadThresholds_ok && set.ok.size == 0);
+  raingauge_drop_IntList(&set.ok);
+  set = set_thresholds(&network, STATION, 1, list, 2);
+  EXPECT(set.kind == raingauge_IntListOrBadThresholds_ok);
+  EXPECT(set.ok.size == 1 && set.ok.data[0] == 2000);
+  raingauge_drop_IntList(&set.ok);
+
+  list[0] = 9000;  // The library has its own copy.
+  raingauge_Update burst = report(&network, 600, 130);
+  EXPECT(burst.crossings.size == 1 && burst.crossings.data[0].length == 86400);
+  EXPECT(burst.crossings.data[0].threshold == 3000);
+  raingauge_drop_Update(&burst);
+  raingauge_drop_Network(&network);
+}
+
 int main(void) {
   test_counter();
   test_storm();
   test_bad_input();
   test_save();
+  test_thresholds();
 }
