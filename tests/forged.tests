@@ -45,6 +45,10 @@ fn survives(contents: [u8]) -> Bool {
       _ = network.open_storm(station)
     }
 
+    for position in 0..4 {
+      _ = network.set_thresholds(station, position, [1]) catch _ { continue }
+    }
+
     _ = network.silent_stations(latest_time)
     var other = Network.new()
     expect other.restore(network.save_station(station)) == [station]

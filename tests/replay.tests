@@ -101,3 +101,17 @@ test "a save and the log since then recover from a crash" (seed: u64) {
   expect recovered.push_all(log[saved_at..]) == unbroken.push_all(log[saved_at..])
   expect recovered.save() == unbroken.save()
 }
+
+test "a replay with the latest thresholds stands in for the changes that were made" (seed: u64) {
+  set_time_limit(120s)
+  var rng = random.new(seed), unbroken = new_network(), restarted = new_network()
+  log = make_log(edit rng)
+  position = rng.below(3)
+  _ = unbroken.set_thresholds(1, position, [])
+  updates = unbroken.push_all(log[..250])
+  _ = unbroken.set_thresholds(1, position, [5000, 20_000])
+
+  _ = restarted.set_thresholds(1, position, [5000, 20_000])
+  _ = restarted.push_all(log[replay_start(updates)..250])
+  expect restarted.push_all(log[250..]) == unbroken.push_all(log[250..])
+}

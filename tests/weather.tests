@@ -3,7 +3,7 @@
 
 import random
 import ../gauge { Interval }
-import ../helpers { usual_gauge }
+import ../helpers { after_restart, usual_gauge }
 import ../raingauge { Network, Reading }
 import ../station { Settings }
 import ../storm { Storm }
@@ -190,18 +190,26 @@ fn model_wettest(spans: [Span], period: Period) -> Stretch? {
   best
 }
 
+// Returns the thresholds that the last of the spans crosses.
+fn model_last_crossings(spans: [Span], watched: [Period]) -> List<Crossing> {
+  var crossings = List<Crossing>()
+  for period in watched {
+    before = model_rain(spans[..spans.size - 1], period)?.micrometers else 0
+    rain = model_rain(spans, period) else continue
+    for threshold in period.thresholds {
+      if before < threshold and rain.micrometers >= threshold {
+        crossings.push(Crossing { length: period.length, threshold, rain })
+      }
+    }
+  }
+
+  crossings
+}
+
 fn model_crossings(spans: [Span]) -> List<Crossing> {
   var crossings = List<Crossing>()
   for count in 1..=spans.size {
-    for period in periods {
-      before = model_rain(spans[..count - 1], period)?.micrometers else 0
-      rain = model_rain(spans[..count], period) else continue
-      for threshold in period.thresholds {
-        if before < threshold and rain.micrometers >= threshold {
-          crossings.push(Crossing { length: period.length, threshold, rain })
-        }
-      }
-    }
+    crossings.append(model_last_crossings(spans[..count], periods))
   }
 
   crossings
@@ -289,4 +297,34 @@ test "nothing is reported that didn't fall, and nothing is missed without a mark
       }
     }
   }
+}
+
+// The station begins with no thresholds, and is restored now and then.
+test "thresholds that keep changing agree with the model, and alter no storm" (seed: u64) {
+  set_time_limit(120s)
+  world = make_world(seed, has_wild_counts: true)
+  var rng = random.new(seed +% 1), network = Network.new(), storms = List<Storm>(), counted = 0
+  var watched = periods.map(period => Period { ..period, thresholds: [] })
+  network.add_station(1, Settings { gauge: usual_gauge, dry_spell, periods: watched })
+
+  for reading in world.readings {
+    if rng.below(3) == 0 {
+      position = rng.below(periods.size)
+      rain = model_rain(world.spans[..counted], periods[position])?.micrometers else 0
+      list = List.filled_by(rng.below(4), _ => max(1, rain + 200 * (rng.below(9) - 2)))
+      expect network.set_thresholds(1, position, list) == list.filter(depth => depth <= rain)
+      watched[position].thresholds = list
+    }
+
+    if rng.below(20) == 0 { network = after_restart(network) }
+    update = network.push(reading, minutes * 60)
+    if update.closed is some(storm) { storms.push(storm) }
+    if update.interval is none { continue }
+
+    counted += 1
+    expect update.crossings == model_last_crossings(world.spans[..counted], watched)
+  }
+
+  if network.remove_station(1) is some(storm) { storms.push(storm) }
+  expect storms == run_library(world).storms
 }
