@@ -1,7 +1,7 @@
 // Watches all of one station's rain for its thresholds, whichever storm it fell in.
 
 import bytes { Bytes }
-import ./gauge { Interval }
+import ./gauge { Interval, Time }
 import ./history { announces }
 import ./window { Crossing, Period, Window }
 
@@ -17,9 +17,17 @@ pub spec fn Alarms.is_at(self, time: Int) -> Bool {
   every window in @windows { window.is_at(time) }
 }
 
-// Whether the alarms are what counting these intervals, up to `time`, should have made them.
+// Whether the alarms are what counting these intervals, up to `time`, should have made them. That
+// leaves out a period with no thresholds, for which an older save lacks some rain.
 pub spec fn Alarms.reflects(self, history: [Interval], time: Int) -> Bool {
-  every window in @windows { window.reflects(history, time) }
+  every window in @windows {
+    window.period.thresholds.is_empty() or window.reflects(history, time)
+  }
+}
+
+// The same for one period, whether or not it has thresholds.
+pub spec fn Alarms.reflects_at(self, position: Int, history: [Interval], time: Int) -> Bool {
+  0 <= position < @windows.size and @windows[position].reflects(history, time)
 }
 
 pub fn Alarms.new(periods: [Period]) -> Alarms {
@@ -27,13 +35,42 @@ pub fn Alarms.new(periods: [Period]) -> Alarms {
 }
 
 pub fn Alarms.follows(self, periods: [Period]) -> Bool {
+  claim result == (@periods() == periods)
+
   @windows.size == periods.size and every i, window in @windows { window.period == periods[i] }
+}
+
+// The periods that an older save has windows for.
+pub spec fn with_alarms(periods: [Period]) -> [Period] {
+  periods.filter(period => period.thresholds.size > 0)
 }
 
 // Takes a spare window for each of the station's periods, and uses those that it has none for.
 pub fn Alarms.fill_in(edit self, take spares: List<Window>) {
+  spec periods = (old spares).map(window => window.period)
+  claim @periods() == periods
+  claim every time: Time {
+    if (old self).is_at(time) and every spare in old spares { spare.is_at(time) } { @is_at(time) }
+  }
+
+  claim if (old self).periods() == with_alarms(periods) {
+    every window in @windows {
+      window.period.thresholds.is_empty() or (old @windows).has(window)
+    }
+  }
+
   var next = 0
-  for edit window in spares {
+  for at, edit window in spares {
+    invariant 0 <= next <= at and spares.size == periods.size
+    invariant every i, spare in spares {
+      spare.period == periods[i] and (spare == (old spares)[i] or @windows.has(spare))
+    }
+
+    invariant if @periods() == with_alarms(periods) {
+      @periods()[next..] == with_alarms(periods[at..])
+        and every i in 0..at { periods[i].thresholds.is_empty() or @windows.has(spares[i]) }
+    }
+
     if @windows.get(next) is some(own) and own.period == window.period {
       window = copy own
       next += 1
@@ -64,6 +101,12 @@ pub fn Alarms.add(edit self, interval: Interval) -> List<Crossing> {
     }
   }
 
+  claim every position: Int, history: [Interval] {
+    if (old self).reflects_at(position, history, interval.start) {
+      @reflects_at(position, history + [interval], interval.end)
+    }
+  }
+
   spec periods = @periods()
   spec before = old self
 
@@ -76,9 +119,16 @@ pub fn Alarms.add(edit self, interval: Interval) -> List<Crossing> {
 
     invariant every i in at..@windows.size { identical(@windows[i], before.windows[i]) }
     invariant every history: [Interval] {
+      every i in 0..at {
+        if before.windows[i].reflects(history, interval.start) {
+          @windows[i].reflects(history + [interval], interval.end)
+        }
+      }
+    }
+
+    invariant every history: [Interval] {
       if before.reflects(history, interval.start) {
-        (every i in 0..at { @windows[i].reflects(history + [interval], interval.end) })
-          and announces(crossings, periods[..at], history, interval)
+        announces(crossings, periods[..at], history, interval)
       }
     }
 

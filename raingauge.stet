@@ -14,8 +14,9 @@ import ./counter {
 import ./envelope { BadSave, contents_of, is_intact, is_other_version }
 import ./gauge { Gauge, Sample, Time, latest_time }
 import ./station {
-  BadStation, BadThresholds, Settings, Station, Update, cuts_at_dry_spells, hands_over_storm,
-  ignores_repeats, is_allowed, raises_alarms, records_history, shows_open_storm, starts_afresh,
+  BadStation, BadThresholds, Settings, Station, Update, carries_on, cuts_at_dry_spells,
+  hands_over_storm, ignores_repeats, is_allowed, raises_alarms, records_history, shows_open_storm,
+  starts_afresh,
 }
 import ./storm { Storm }
 
@@ -36,7 +37,16 @@ pub data UnknownStation { id: u64 }
 
 // Any number of stations, each with its own settings.
 pub type Network { stations: Map<u64, Station> }
+  // So the save of a network that these calls made is restored with no change at all.
+  claim every pub method {
+    if (old self).follows_every_period() { @follows_every_period() }
+  }
+
 Network is Bytes
+
+spec fn Network.follows_every_period(self) -> Bool {
+  every _, station in @stations { station.follows_every_period() }
+}
 
 // The tips in a station's open storm.
 spec fn Network.open_tips(self, id: u64) -> Int {
@@ -49,7 +59,11 @@ spec fn Network.differs_only_at(self, before: Network, id: u64) -> Bool {
   }
 }
 
-export fn Network.new() -> Network { Network { stations: Map() } }
+export fn Network.new() -> Network {
+  claim result.stations.is_empty() and result.follows_every_period()
+
+  Network { stations: Map() }
+}
 
 // Begins to follow a station. The settings are copied, and a failure changes nothing.
 export fn Network.add_station(edit self, id: u64, settings: Settings) fails BadStation {
@@ -234,7 +248,7 @@ export fn Network.restore(edit self, save: [u8]) -> List<u64> fails BadSave {
     if is_save_of(save, saved) {
       if succeeds {
         result.size == saved.stations.size and every id, station in saved.stations {
-          result.has(id) and @stations.get(id) == station
+          result.has(id) and @stations.get(id) is some(added) and carries_on(station, added)
         }
       } else {
         fails BadSave.already_added(id) and is_lowest_in_both(id, saved, old self)
@@ -246,11 +260,61 @@ export fn Network.restore(edit self, save: [u8]) -> List<u64> fails BadSave {
   ids = restored.stations.keys().sorted()
   if ids.first_where(id => @stations.has(id)) is some(id) { fail :already_added(id) }
 
-  for _, edit station in restored.stations { station.follow_every_period() }
+  prove every saved: Station, read_back: Station, added: Station {
+    if read_back == saved and carries_on(read_back, added) { carries_on(saved, added) }
+  }
 
-  // They're added in the order that they were saved, so `silent_stations` keeps its order.
-  for id, station in take restored.stations { @stations[id] = station }
+  spec read_back = restored
+  restored.follow_every_period()
+  prove every saved: Network {
+    if is_save_of(save, saved) {
+      every id, station in saved.stations {
+        read_back.stations.get(id) == station
+          and restored.stations.get(id) is some(added)
+          and carries_on(station, added)
+      }
+    }
+  }
+
+  @add_all(restored.stations)
   ids
+}
+
+// Stations are added in the order that they were saved, so `silent_stations` keeps its order.
+fn Network.add_all(edit self, take saved: Map<u64, Station>) {
+  claim every id: u64 {
+    if (old saved).has(id) {
+      identical(@stations.get(id), (old saved).get(id))
+    } else {
+      identical(@stations.get(id), (old @stations).get(id))
+    }
+  }
+
+  for at, (id, station) in take saved.into_list() {
+    invariant every other: u64 {
+      if (old saved).position(other) is some(i) and i < at {
+        identical(@stations.get(other), (old saved).get(other))
+      } else {
+        identical(@stations.get(other), (old @stations).get(other))
+      }
+    }
+
+    @stations[id] = station
+  }
+}
+
+// Brings the stations of an older save up to date.
+fn Network.follow_every_period(edit self) {
+  claim @stations.size == (old @stations).size and @follows_every_period()
+  claim every id: u64 {
+    if (old @stations).get(id) is some(before) {
+      @stations.get(id) is some(after) and carries_on(before, after)
+    } else {
+      not @stations.has(id)
+    }
+  }
+
+  for _, edit station in @stations { station.follow_every_period() }
 }
 
 spec fn is_save_of(save: [u8], network: Network) -> Bool {

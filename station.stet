@@ -2,7 +2,7 @@
 // and its storms.
 
 import bytes { Bytes }
-import ./alarms { Alarms }
+import ./alarms { Alarms, with_alarms }
 import ./counter { Counter, Verdict, takes_in_once }
 import ./gauge { BadGauge, Gauge, Interval, Sample, Time }
 import ./history { announces, storm_with, sums_up }
@@ -65,6 +65,14 @@ spec fn Station.alarms_reflect(self, history: [Interval]) -> Bool {
   @alarms.reflects(history, @counter.time())
 }
 
+// The same for one period, whether or not it has thresholds.
+spec fn Station.period_reflects(self, position: Int, history: [Interval]) -> Bool {
+  @alarms.reflects_at(position, history, @counter.time())
+}
+
+// This is true of every station in a network, but not of each one in an older save.
+pub spec fn Station.follows_every_period(self) -> Bool { @alarms.periods() == @cutter.periods }
+
 pub fn Station.new(settings: Settings) -> Station fails BadStation {
   if settings.gauge.problem() is some(field) { fail :gauge(field) }
   if settings.dry_spell < 1 { fail :dry_spell }
@@ -100,6 +108,8 @@ pub fn Station.set_thresholds(edit self, position: Int, thresholds: [Int]) -> Li
 // Older saves have no alarms for a period with no thresholds, so it starts from the open storm's
 // rain.
 pub fn Station.follow_every_period(edit self) {
+  claim carries_on(old self, self)
+
   if not @alarms.follows(@cutter.periods) { @alarms.fill_in(@cutter.windows()) }
 }
 
@@ -131,6 +141,7 @@ pub spec fn starts_afresh(station: Station, settings: Settings) -> Bool {
     and station.storm_reflects([])
     and station.alarms.periods() == settings.periods
     and station.alarms_reflect([])
+    and every position in 0..settings.periods.size { station.period_reflects(position, []) }
 }
 
 // A station remembers how far its readings have reached, and one that it has had adds nothing.
@@ -213,6 +224,11 @@ pub spec fn raises_alarms(before: Station, after: Station, update: Update) -> Bo
     update.crossings.is_empty() and identical(after.alarms, before.alarms)
   })
     and after.alarms.periods() == before.alarms.periods()
+    and (every position: Int, history: [Interval] {
+      if before.period_reflects(position, history) and update.interval is some(interval) {
+        after.period_reflects(position, history + [interval])
+      }
+    })
     and every history: [Interval] {
       if before.alarms_reflect(history) {
         if update.interval is some(interval) {
@@ -246,9 +262,26 @@ pub spec fn shows_open_storm(station: Station, summary: Storm?, ending: Ending) 
   }) and if summary is some(storm) { storm.ending == ending }
 }
 
+// A station is restored just as it was saved. One from an older save may also gain alarms for its
+// periods with no thresholds, and keeps those that it had.
+pub spec fn carries_on(saved: Station, restored: Station) -> Bool {
+  restored.follows_every_period()
+    and (if saved.follows_every_period() { restored == saved })
+    and restored.counter == saved.counter
+    and restored.cutter == saved.cutter
+    and if saved.alarms.periods() == with_alarms(saved.cutter.periods) {
+      every history: [Interval] {
+        if saved.alarms_reflect(history) { restored.alarms_reflect(history) }
+      }
+    }
+}
+
 // A restored station equals the saved one, so the rules above go on from the same histories.
 pub proof fn keeps_its_history(saved: Station, restored: Station, history: [Interval]) {
   require restored == saved
   claim if saved.storm_reflects(history) { restored.storm_reflects(history) }
   claim if saved.alarms_reflect(history) { restored.alarms_reflect(history) }
+  claim every position: Int {
+    if saved.period_reflects(position, history) { restored.period_reflects(position, history) }
+  }
 }
