@@ -112,6 +112,21 @@ pub spec fn alarms_due(period: Period, history: [Interval], next: Interval) -> [
   })
 }
 
+// The thresholds that a period's rain is at or above, when the period ends at `time`.
+pub spec fn already_reached(period: Period, history: [Interval], time: Int) -> [Int] {
+  period.thresholds.filter(threshold => depth_at(period, history, time) >= threshold)
+}
+
+// A forecaster hears once of each new threshold that the rain is at after the next reading: either
+// from the change, or from that reading.
+pub proof fn tells_once(period: Period, history: [Interval], next: Interval, threshold: Int) {
+  require period.thresholds.has(threshold)
+  require depth_at(period, history + [next], next.end) >= threshold
+
+  claim already_reached(period, history, next.start).has(threshold)
+    != alarms_due(period, history, next).any(alarm => alarm.threshold == threshold)
+}
+
 // Whether the crossings are just those that are due, for every period, in order.
 pub spec fn announces(
   crossings: [Crossing],

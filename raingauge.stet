@@ -15,10 +15,10 @@ import ./envelope { BadSave, contents_of, is_intact, is_other_version }
 import ./gauge { Gauge, Sample, Time, latest_time }
 import ./station {
   BadStation, BadThresholds, Settings, Station, Update, carries_on, cuts_at_dry_spells,
-  hands_over_storm, ignores_repeats, is_allowed, raises_alarms, records_history, shows_open_storm,
-  starts_afresh,
+  hands_over_storm, ignores_repeats, is_allowed, keeps_its_storm, raises_alarms, records_history,
+  shows_open_storm, starts_afresh, swaps_thresholds,
 }
-import ./storm { Storm }
+import ./storm { Ending, Storm }
 
 // One report from a gauge. It may hold any numbers, since a garbled one has to be refused without
 // stopping the daemon.
@@ -96,6 +96,32 @@ export fn Network.remove_station(edit self, id: u64) -> Storm? fails UnknownStat
 // affected, and a failure changes nothing.
 export fn Network.set_thresholds(edit self, id: u64, position: Int, thresholds: [Int]) -> List<Int>
     fails BadThresholds {
+  claim terminates
+  claim @differs_only_at(old self, id)
+  claim if fails { identical(@stations.get(id), (old @stations).get(id)) }
+
+  // It's refused for the first reason that applies, and for no other.
+  claim if not (old @stations).has(id) { fails BadThresholds.unknown_station }
+  claim if (old @stations).get(id) is some(before) and before.follows_every_period() {
+    if not 0 <= position < before.cutter.periods.size {
+      fails BadThresholds.unknown_period
+    } else if thresholds.find_where(depth => depth <= 0) is some(first) {
+      fails BadThresholds.threshold(index) and index == first
+    } else {
+      succeeds
+    }
+  }
+
+  claim if succeeds {
+    (old @stations).get(id) is some(before)
+      and @stations.get(id) is some(after)
+      and swaps_thresholds(before, position, thresholds, after, result)
+      and keeps_its_storm(before, after)
+      and every ending: Ending {
+        after.cutter.summary(ending) == before.cutter.summary(ending)
+      }
+  }
+
   edit station = @stations.get(id) else fail :unknown_station
   station.set_thresholds(position, thresholds)
 }

@@ -5,7 +5,7 @@ import bytes { Bytes }
 import ./alarms { Alarms, with_alarms }
 import ./counter { Counter, Verdict, takes_in_once }
 import ./gauge { BadGauge, Gauge, Interval, Sample, Time }
-import ./history { announces, storm_with, sums_up }
+import ./history { already_reached, announces, storm_with, sums_up }
 import ./storm { Cutter, Ending, Storm }
 import ./window { Crossing, Period }
 
@@ -260,6 +260,54 @@ pub spec fn shows_open_storm(station: Station, summary: Storm?, ending: Ending) 
       sums_up(summary, station.cutter.periods, history) and station.cutter.marks(summary, history)
     }
   }) and if summary is some(storm) { storm.ending == ending }
+}
+
+// A change replaces one period's thresholds, forgets none of any period's rain, and returns the new
+// thresholds that this one's has reached.
+pub spec fn swaps_thresholds(
+  before: Station,
+  position: Int,
+  thresholds: [Int],
+  after: Station,
+  reached: [Int],
+) -> Bool {
+  identical(after.counter, before.counter)
+    and has_new_thresholds(before.cutter.periods, position, thresholds, after.cutter.periods)
+    and has_new_thresholds(before.alarms.periods(), position, thresholds, after.alarms.periods())
+    and (every at: Int, history: [Interval] {
+      if before.period_reflects(at, history) { after.period_reflects(at, history) }
+    })
+    and every history: [Interval] {
+      if before.period_reflects(position, history) {
+        reached == already_reached(after.alarms.periods()[position], history, after.counter.time())
+          and if before.alarms_reflect(history) { after.alarms_reflect(history) }
+      }
+    }
+}
+
+spec fn has_new_thresholds(
+  before: [Period],
+  position: Int,
+  thresholds: [Int],
+  after: [Period],
+) -> Bool {
+  after.size == before.size and 0 <= position < after.size and every at, period in after {
+    period.length == before[at].length
+      and period.counts_outages == before[at].counts_outages
+      and period.thresholds == if at == position { thresholds } else { before[at].thresholds }
+  }
+}
+
+// The storm goes on from the same history, and closes when it would have.
+pub spec fn keeps_its_storm(before: Station, after: Station) -> Bool {
+  after.cutter.dry_spell == before.cutter.dry_spell
+    and after.cutter.dry_seconds == before.cutter.dry_seconds
+    and after.cutter.has_storm() == before.cutter.has_storm()
+    and after.cutter.open_tips() == before.cutter.open_tips()
+    and after.cutter.has_unsure_start() == before.cutter.has_unsure_start()
+    and every history: [Interval] {
+      if before.storm_reflects(history) { after.storm_reflects(history) }
+    }
 }
 
 // A station is restored just as it was saved. One from an older save may also gain alarms for its

@@ -9,8 +9,8 @@ part proofs/window
 import bytes { Bytes }
 import ./gauge { Interval, Time, most_micrometers_per_second }
 import ./history {
-  alarms_due, as_alarms, depth_at, depth_left_out, ends_by, is_peak_of, is_rain_of, is_wettest,
-  rain_inside,
+  alarms_due, already_reached, as_alarms, depth_at, depth_left_out, ends_by, is_peak_of, is_rain_of,
+  is_wettest, rain_inside,
 }
 
 // One length of sliding period.
@@ -190,10 +190,26 @@ fn Period.can_count(self, interval: Interval) -> Bool {
   interval.end - interval.start <= @length and (@counts_outages or not interval.is_outage)
 }
 
-pub fn Window.set_thresholds(edit self, thresholds: [Int]) { @period.thresholds = thresholds }
+pub fn Window.set_thresholds(edit self, thresholds: [Int]) {
+  claim @period.thresholds == thresholds
+  claim identical(self, Window {
+    ..old self,
+    period: Period { ..old @period, thresholds: @period.thresholds },
+  })
+
+  claim every history: [Interval], time: Time {
+    if (old self).reflects(history, time) { @reflects(history, time) }
+  }
+
+  @period.thresholds = thresholds
+}
 
 // Returns the thresholds that the period's rain is at or above.
 pub fn Window.reached(self) -> List<Int> {
+  claim every history: [Interval], time: Time {
+    if @reflects(history, time) { result == already_reached(@period, history, time) }
+  }
+
   @period.thresholds.filter(threshold => threshold <= @micrometers)
 }
 
