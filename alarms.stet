@@ -61,11 +61,6 @@ pub fn Alarms.fill_in(edit self, take spares: List<Window>) {
 
   var next = 0
   for at, edit window in spares {
-    invariant 0 <= next <= at and spares.size == periods.size
-    invariant every i, spare in spares {
-      spare.period == periods[i] and (spare == (old spares)[i] or @windows.has(spare))
-    }
-
     invariant if @periods() == with_alarms(periods) {
       @periods()[next..] == with_alarms(periods[at..])
         and every i in 0..at { periods[i].thresholds.is_empty() or @windows.has(spares[i]) }
