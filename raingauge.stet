@@ -250,7 +250,8 @@ export fn Network.save_station(self, id: u64) -> List<u8> fails UnknownStation {
 }
 
 // Adds a save's stations, each just as it was, and returns their numbers in ascending order. It
-// announces nothing and closes nothing, and a failure changes nothing.
+// announces nothing and closes nothing, and a failure changes nothing. In a save from before
+// `set_thresholds`, a period with no thresholds has only the open storm's rain.
 export fn Network.restore(edit self, save: [u8]) -> List<u64> fails BadSave {
   // These hold for any bytes, even forged ones.
   claim terminates
