@@ -63,3 +63,73 @@ I saw each of these. They follow README.md or NOTES.md, but could hurt a forecas
    threshold of 10 mm is returned as reached. The result has no time, so only `silent_stations` shows its age.
 9. **Two runs of the sample caller on one state file** both exit with 0, and the last to finish undoes the other's
    readings. A repeated report then raised its alarm again. No document warns of this one.
+
+## 2027-01-07, of 1f4225e
+
+A second review of the same code, which looked where the first didn't. I found one bug, in the library. Readings
+are written as above, and the numbers carry on from there.
+
+### What I tried
+
+All of it went through C, with a release build.
+- 16 million true readings, some repeated or out of order, with outages, rollovers and restarts. I judged them by
+  the rain that fell, and not by NOTES.md's rules. Rain was invented, or lost with no mark, only where the gauge
+  restarted in a way that NOTES.md warns of. Then, by hand, wrong clocks and counts that stick.
+- README.md's advice under "With no save", on 40,000 logs with late, garbled and future readings and varied
+  settings. Every replayed station went on as the unbroken one did.
+- The C boundary: null lists, settings that are freed after the call, results that outlive their network, a moved
+  network, unaligned saves, a thread for each call, readers that share a lock, and saving in a forked child.
+  Nothing went wrong, and valgrind and helgrind found nothing.
+- 200,000 stations moved one at a time, with eight patterns of station numbers, and 5 million added and removed.
+  Each took about two seconds.
+- The sample caller with odd file names and text, closed descriptors, a stop by signal, and a link that's changed
+  during a run.
+
+### Bugs
+
+**2. After a gauge's clock is set back, hours of rain set the 15-minute peak and raise false alarms, with no
+mark.** It rains a steady 5 mm in each quarter hour, and every count is true. Just after the report of 3:00, the
+gauge's clock goes back three hours. So it sends 3:00 4000, 0:15 4010, 0:30 4020 and so on, up to 3:15 4130:
+
+    { echo 1 10800 4000; for i in $(seq 13); do echo 1 $((900*i)) $((4000+10*i)); done; } | dist/ingest
+
+- Right: a storm of 65 mm, no alarm, and no 15-minute peak above 5 mm. SPEC.md and rule 4 say that an outage's
+  rain never sets a short-period peak. No reading was counted for 3¼ hours, and `silent_stations` lists the station
+  as in an outage from its second ignored reading on. The ignored 3:00 4120 also shows that 60 mm had already
+  fallen. With the modem down for that long, 3:00 4000, 6:15 4130, the rain is rightly left out and marked as a gap.
+- Seen: twelve readings are ignored, as NOTES.md says. The last then raises three alarms, each "with 65.0 mm from
+  Jan 01 03:00 to Jan 01 03:15", and that's the storm's 15-minute peak. The interval isn't an outage, and the
+  summary has no gap and nothing left out. A clock that goes back one hour gives a false alarm too, with 25 mm.
+- README.md warns that a wrong time can be believed, and its list of outages doesn't have this case. I call it a bug
+  all the same, since NOTES.md names a clock that's set back, and says only that the gauge is ignored for a while.
+
+### Gaps for the owner to decide
+
+I saw each of these. They follow README.md or NOTES.md, but could hurt a forecaster.
+
+10. **A wrong count that comes twice turns the return to the true one into rain, with no mark.** In dry weather,
+    0:00 100, 0:15 65535, 0:30 65535, 0:45 100 gives 50.5 mm and three alarms, and the storm lists no gap. 65535 is
+    a likely value for a failed read. One stuck bit does it too: 4040, 3912, 3912, 4040 gives 64 mm. README.md
+    says only that a stuck gauge is a jump and then looks dry.
+11. **A stale count beats rule 4 even when the true one arrives in time, if the counter rolled over from outside the
+    margin.** 0:00 65300, 7:00 65300, 7:00 100, 7:15 100 puts 50 mm of the outage's rain in the 15-minute peak,
+    with three alarms. It's marked as a restart. README.md's list of how a stale count gets through lacks this case.
+12. **A restart from a low count can silence the next cloudburst, however much later it comes.** A gauge restarts
+    from 1 to 0, and reports 0 on time for 30 days. Then 140 gives 69.5 mm, marked as a jump, with no alarm and no
+    short peak. Without the restart, it raises three alarms.
+13. **One lost report silences the 60-minute alarms.** 0:00 4000, 0:30 4280 is 140 mm that surely fell within an
+    hour, but only the 24-hour alarm comes. Setting `counts_outages` on that period would let such rain set its
+    peak too, so a caller can't have the alarm alone.
+14. **A gauge that rests at 0 can keep a storm open for days.** After 0:00 4000, 0:15 4020 it restarts, and reports
+    0 through a dry week, losing one report in twenty. No summary comes that week, and the next shower joins the
+    same storm, which is marked `may_be_several`.
+15. **Rain that's lost with no mark.** With 8 bits and a 0.2 mm bucket, 60 mm in an outage is given as a sure 8.8 mm,
+    and 51.2 mm as dry, which closes the storm. With any counter, a restart that ends above the old count loses rain
+    too: 0:00 40, 0:15 50 gives a sure 5 mm, though 25 mm fell if the gauge restarted.
+16. **The sample caller can lose its state.**
+    - It saves only when its input ends, so on a live feed an ordinary SIGTERM loses the whole run. A storm of 25 mm
+      that spanned the stop was never reported.
+    - If its link is pointed at another state file during a run, it overwrites that file, which it never read, and
+      exits with 0. That file's open storm was lost.
+    - The new file keeps the old one's mode, but not its owner or group. After one run as root, a file of mode 640
+      that belonged to another user was root's.
