@@ -291,3 +291,49 @@ test "doubts outlast a restart" {
   expect run("0:00 4000, 7:00 4000, RESTART, 7:00 4120, RESTART, 7:15 4120").answers.last()
     == "7:00-7:15 advanced 120 outage"
 }
+
+// Tries the readings as they are, and again with a restart after each.
+fn run_both_ways(readings: Str) -> Run {
+  if each(false, true) { run(readings.replace(",", ", RESTART,")) } else { run(readings) }
+}
+
+test "rain that fell while a clock was set back is an outage's" {
+  behind = List.filled_by(13, i => "{clock(900 * (i + 1))} {4010 + 10 * i}").join(", ")
+  day = run_both_ways("3:00 4000, {behind}, 3:30 4170")
+  expect day.answers[..11].all(answer => answer == "late")
+  expect day.answers[11..] == [
+    "conflicting",
+    "3:00-3:15 advanced 130 outage",
+    "3:15-3:30 advanced 40, 15 mm in 15 min with 20 mm 3:15-3:30",
+  ]
+
+  expect day.storm(period: 0) == "85 mm, peak 20 mm 3:15-3:30, 65 mm left out"
+}
+
+test "a rollover passes any late reading's higher count" {
+  expect run_both_ways("3:00 65500, 2:30 65520, 3:15 24").answers
+    == ["late", "3:00-3:15 rolled_over 60 outage"]
+}
+
+test "an advance is an outage just if it reaches a late reading's higher count" {
+  expect run_both_ways("0:00 4000, 0:15 4000, 0:05 4040, 0:30 4040").answers.last()
+    == "0:15-0:30 advanced 40 outage"
+  expect run_both_ways("0:00 4000, 0:15 4000, 0:05 4041, 0:30 4040").answers.last()
+    == "0:15-0:30 advanced 40, 15 mm in 15 min with 20 mm 0:15-0:30"
+}
+
+test "a lower count, a wild one or a second one for the same time makes no outage" {
+  readings = "0:00 4000, 0:15 4010, 0:05 4005, 0:10 31000, 0:15 4020, 0:30 4050"
+  expect run_both_ways(readings).answers.last()
+    == "0:15-0:30 advanced 40, 15 mm in 15 min with 20 mm 0:15-0:30"
+}
+
+test "nor does a copy of a reading from before a fall, or of a held one" {
+  expect run_both_ways("0:00 40, 0:15 5, 0:30 20, 0:00 40, 0:45 60").answers.last()
+    == "0:30-0:45 advanced 40, 15 mm in 15 min with 20 mm 0:30-0:45, "
+      + "30 mm in 60 min with 30 mm 0:00-0:45"
+
+  readings = "0:00 4000, 0:15 4160, 0:30 4010, 0:45 4150, 1:00 4150, 0:15 4160, 1:15 4190"
+  expect run_both_ways(readings).answers.last()
+    == "1:00-1:15 advanced 40, 15 mm in 15 min with 20 mm 1:00-1:15"
+}
