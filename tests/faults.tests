@@ -105,3 +105,58 @@ test "an outage's rain is in no short period, once any reading has shown it" (se
     }
   }
 }
+
+test "however far a clock goes back, the rain that it hid is in no short period" (seed: u64) {
+  var rng = random.new(seed), total = [4000, 65_520 - rng.below(100)][rng.below(2)]
+  var network = station_at(total), time = 900 * (20 + rng.below(20))
+  for routine in [time - 900, time] { _ = network.report(routine, total) }
+
+  // The clock goes back just after a routine report. Later ones may be lost, or have no rain.
+  var fell_when_behind = 0, fell_since = 0
+  time -= 901 + rng.below(12_000)
+  for sent in 0..20 {
+    tips = if sent == 0 { 1 + rng.below(10) } else { rng.below(2) * rng.below(10) }
+    time += 900
+    total += tips
+    fell_since += tips
+    if sent > 0 and rng.below(8) == 0 { continue }
+
+    update = network.report(time, total % 65_536)
+    if update.verdict is :late {
+      (fell_when_behind, fell_since) = (fell_when_behind + fell_since, 0)
+    }
+
+    // One that comes just as the clock catches up may show more rain than the rate allows.
+    interval = update.interval else continue
+    expect interval.tips == fell_when_behind + fell_since or interval.may_miss_rain()
+    if not interval.is_gap() { expect interval.tips == fell_since }
+    if fell_when_behind == 0 and not interval.may_miss_rain() {
+      expect interval.is_outage == (interval.end - interval.start > 1200)
+    }
+
+    (fell_when_behind, fell_since) = (0, 0)
+  }
+}
+
+// Returns a reading of any kind: on time or late, and with a count that stands, rises, falls, rolls
+// over or leaps.
+fn any_reading(edit rng: random.Rng, sent: Int) -> (Int, Int) {
+  time = 900 * max(0, sent + 1 - rng.below(2) * rng.below(6))
+  (time, [0, 100, 300, 65_450][rng.below(4)] + 20 * rng.below(5))
+}
+
+test "a reading that was counted or held changes nothing, whenever it comes again" (seed: u64) {
+  var rng = random.new(seed), network = station_at(100), taken: List<(Int, Int)> = [(0, 100)]
+  for sent in 0..30 {
+    (time, count) = any_reading(edit rng, sent)
+    if network.report(time, count).verdict is :counted | :held { taken.push((time, count)) }
+
+    before = network.save()
+    for (past_time, past_count) in taken {
+      again = network.report(past_time, past_count)
+      expect again == Update { verdict: again.verdict }
+    }
+
+    expect network.save() == before
+  }
+}
