@@ -98,7 +98,8 @@ The figures are for the settings of hosts/c/ingest.c, unless they say otherwise.
 - Restoring adds all of a save's stations or none, and returns their numbers in ascending order. It
   announces nothing and closes nothing. The next reading judges the time that the daemon was down.
 - A restore is refused if the bytes are damaged or of an unknown version, and only then for a station
-  that the network already has, the lowest such. A changed version is reported as unknown.
+  that the network already has, the lowest such. A changed version is reported as unknown, unless
+  it's now another that this build reads, and then the save is damaged.
 - hosts/c/ingest.c refuses a line that has anything but digits and blanks, or that lacks its newline.
   It reports each reading that it ignores, apart from a repeat of the newest, and stops if it can't
   write. It prints "no rain explains the count" for every held reading, even one that's only held

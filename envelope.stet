@@ -15,7 +15,7 @@ const magic: [u8] = "RAINSAVE"
 
 // Raise this whenever a saved type changes, so that an older build doesn't call the save damaged,
 // and go on reading the older versions.
-const version: u32 = 1
+const version: u32 = 2
 
 const header_size = 20
 const checksum_size = 4
@@ -30,7 +30,7 @@ pub type BadSave =
   | already_added(u64)
 
 pub fn wrap(contents: [u8]) -> List<u8> {
-  claim is_intact(result) and contents_of(result) == contents
+  claim is_intact(result) and contents_of(result) == contents and not is_first_version(result)
 
   var save = copy magic
   save.put_le32(version)
@@ -49,7 +49,7 @@ pub fn unwrap(save: [u8]) -> [u8] fails BadSave {
 
   if not save.starts_with(magic) { fail :damaged }
   given = save.le32(8) else fail :damaged
-  if given != version { fail :unknown_version(given) }
+  if not 1 <= given <= version { fail :unknown_version(given) }
 
   end = save.size - checksum_size
   if end < header_size or save.le64(12) != u64(end - header_size) { fail :damaged }
@@ -57,18 +57,20 @@ pub fn unwrap(save: [u8]) -> [u8] fails BadSave {
   save[header_size..end]
 }
 
+pub fn is_first_version(save: [u8]) -> Bool { save.le32(8) == 1 }
+
 pub spec fn is_intact(save: [u8]) -> Bool {
   spec end = save.size - 4
 
   end >= 20
     and save[..8] == magic
-    and number_at(save, 8) == version
+    and 1 <= number_at(save, 8) <= version
     and number_at(save, 12) + (number_at(save, 16) << 32) == end - 20
     and number_at(save, end) == crc32_of(0, save[..end])
 }
 
 pub spec fn is_other_version(save: [u8]) -> Bool {
-  save.size >= 12 and save[..8] == magic and number_at(save, 8) != version
+  save.size >= 12 and save[..8] == magic and not 1 <= number_at(save, 8) <= version
 }
 
 pub spec fn contents_of(save: [u8]) -> [u8] {
@@ -91,11 +93,12 @@ pub proof fn notices_any_other_size(save: [u8], other: [u8]) {
   claim not is_intact(other) and not is_other_version(other)
 }
 
-// So is one with any byte changed, unless that's one of the version's own.
+// So is one with any byte changed, unless that makes its version one that this build can't read.
 pub proof fn notices_any_changed_byte(save: [u8], at: Int, byte: u8) {
   require is_intact(save), 0 <= at < save.size, byte != save[at]
   claim not is_intact(save.with_item_at(at, byte))
-  claim is_other_version(save.with_item_at(at, byte)) == (8 <= at < 12)
+  claim is_other_version(save.with_item_at(at, byte))
+    == (8 < at < 12 or (at == 8 and not 1 <= byte <= version))
 
   spec end = save.size - 4
   if at < end { crc32_shows_change(0, save[..end], at, byte) }

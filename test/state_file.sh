@@ -48,10 +48,10 @@ expect_no_readings() {
 mkdir kept kept/folder
 head -c "$(($(wc -c < whole) - 1))" whole > kept/short
 : > kept/empty
-printf 'RAINSAVE\002\000\000\000' > kept/newer
+printf 'RAINSAVE\003\000\000\000' > kept/newer
 expect_no_readings damaged kept/short
 expect_no_readings damaged kept/empty
-expect_no_readings 'unknown version 2' kept/newer
+expect_no_readings 'unknown version 3' kept/newer
 expect_no_readings "can't read" kept/folder
 expect_no_readings "can't read" kept/short/state
 
