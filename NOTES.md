@@ -1,6 +1,9 @@
 # Notes
 
 ## Open questions about the spec
+- **May a save of version 1 go on missing a clock that's set back to before it?** It doesn't say when a
+  reading was last held or fell, so a late reading with a higher count can't be told from a repeat. Rule 2
+  was put first: any that's dated no later than that save's newest reading is disregarded.
 - **Is it enough that an older save's period with no thresholds starts from its open storm's rain?** A save
   from before thresholds could be changed kept no closed storm's rain for such a period. So if it's longer
   than the dry spell, and is given thresholds while that rain is still inside it, it counts too little, and
@@ -9,7 +12,7 @@
 
 ## Rules that must always hold
 1. Every accepted tip counts in exactly one storm, however many restarts of the daemon that storm spans.
-2. A repeated report adds nothing.
+2. A repeated report adds nothing, and one that was counted or held changes nothing at all.
 3. An outage is never treated as dry weather unless the counter shows it was.
 4. Rain that accumulated during an outage never sets a short-period peak.
 5. A rollover from within `rollover_margin` of the counter's top loses no rain, and a restart from
@@ -42,6 +45,10 @@ The figures are for the settings of hosts/c/ingest.c, unless they say otherwise.
   its start with more tips than it counted. The next interval is then an outage too, however brief, and
   can be disputed in its turn. The reading keeps its verdict and adds no rain, and a storm that has
   closed stays closed.
+- If a late reading is older than the last good one but has a higher count, and the next interval is an
+  advance or a rollover that reaches or passes that count, the interval is an outage, however brief. A
+  reading is disregarded if, when it arrives, it's dated no later than the latest one that was held, or was
+  counted with a lower count than before. So one that's held afterward doesn't undo it.
 - An outage that's marked as possibly missing rain can't be disputed, so a stale 0 gets past rule 4.
   0:00 0, 7:00 0, 7:00 120, 7:15 120 gives 60 mm in 15 minutes and three alarms. So does a stale count
   at the end of an outage with a restart in it.

@@ -1,14 +1,15 @@
 // Follows one gauge's counter, and turns its readings into intervals that never overlap.
 
 import bytes { Bytes }
-import ./gauge { Interval, Sample, Time, ValidGauge, following_on, interval_between }
+import ./gauge { Change, Interval, Sample, Time, ValidGauge, following_on, interval_between }
 
 // Once this many readings in a row have been held, nothing more is counted from the last good one.
 // The older that grows, the more rain it allows, so some garbage would pass in the end.
 const longest_row = 3
 
 // What became of a reading. Only one that's `counted` can add rain. One that's `conflicting` or
-// `late` is ignored, but if it shows more rain in the latest outage, the next interval is one too.
+// `late` is ignored, but it can make the next interval an outage: if it shows more rain in the
+// latest outage, or is `late` with a count that's higher than the last good one.
 pub type Verdict =
   // It's the station's first, so it only shows where the counter stands.
   | first
@@ -42,6 +43,11 @@ pub type Counter {
   pub readonly outage: Outage? = none,
   // Whether an ignored reading has shown more rain in that outage.
   pub readonly is_disputed: Bool = false,
+  // The lowest count above `last`'s that a late reading has shown, as when the clock was set back.
+  pub readonly late_count: Int? = none,
+  // The time of the latest reading that was held, or counted with a lower count than before. Up to
+  // then, a late reading with a higher count may be a repeat.
+  pub readonly last_break: Time? = none,
 }
   claim if @last is none { @outage is none and not @is_disputed }
   claim if @outage is some(outage) { outage.from.counter < @gauge.counter_size }
@@ -106,17 +112,31 @@ pub spec fn Counter.is_contradicted_by(self, sample: Sample) -> Bool {
     and tips_forward(@gauge, outage.from, sample) > outage.tips
 }
 
-// Whether a sample can neither count nor dispute anything, now or once the next interval has ended.
+// Whether a sample is older than the last good one but has a higher count, and isn't disregarded.
+pub spec fn Counter.is_outrun_by(self, sample: Sample) -> Bool {
+  @last is some(last)
+    and (@last_break else -1) < sample.time < last.time
+    and sample.counter > last.counter
+}
+
+// Whether an interval is an advance or a rollover that reaches or passes a late reading's count.
+spec fn Counter.catches_up(self, sample: Sample, change: Change) -> Bool {
+  @late_count is some(count)
+    and (change is :rolled_over or (change is :advanced and count <= sample.counter))
+}
+
+// Whether a sample can neither count nor make an outage, now or once the next interval has ended.
 spec fn Counter.is_done_with(self, sample: Sample) -> Bool {
   not @is_news(sample)
     and not @is_contradicted_by(sample)
+    and (sample.counter <= (@last?.counter else -1) or sample.time <= (@last_break else -1))
     and not (@last is some(last)
       and last.time < sample.time
       and @tips_from_last(sample) is not none)
 }
 
-// A sample that has come in is never news again, and all that old news can do is dispute an outage.
-// One that was taken in, whether counted or held, can't ever do that either.
+// A sample that has come in is never news again, and all that old news can do is make the next
+// interval an outage. One that was taken in, whether counted or held, can't ever do that either.
 pub spec fn takes_in_once(before: Counter, sample: Sample, after: Counter) -> Bool {
   not after.is_news(sample)
     and (every past: Sample {
@@ -127,7 +147,13 @@ pub spec fn takes_in_once(before: Counter, sample: Sample, after: Counter) -> Bo
       after.is_done_with(sample)
     } else {
       spec is_disputed = before.is_disputed or before.is_contradicted_by(sample)
-      identical(after, Counter { ..before, is_disputed })
+      spec late_count = if before.is_outrun_by(sample) {
+        after.late_count
+      } else {
+        before.late_count
+      }
+
+      identical(after, Counter { ..before, is_disputed, late_count })
     }
 }
 
@@ -158,6 +184,7 @@ pub fn Counter.advance(edit self, sample: Sample) -> (Verdict, Interval?) {
   claim keeps_its_place(old self, sample, self, result.0)
   claim remembers_fall(old self, sample, self, result.1)
   claim remembers_outage(old self, sample, self, result.1)
+  claim remembers_late_count(old self, sample, self, result.0)
 
   last = @last else {
     @last = sample
@@ -165,6 +192,9 @@ pub fn Counter.advance(edit self, sample: Sample) -> (Verdict, Interval?) {
   }
 
   if @outage is some(outage) and disputes(@gauge, outage, last, sample) { @is_disputed = true }
+  if (@last_break else -1) < sample.time < last.time and sample.counter > last.counter {
+    @late_count = min(sample.counter, @late_count else sample.counter)
+  }
 
   newest = @suspect else last
   if sample.time < newest.time { return (:late, none) }
@@ -176,22 +206,35 @@ pub fn Counter.advance(edit self, sample: Sample) -> (Verdict, Interval?) {
   direct = if trusts_last { interval_between(@gauge, last, sample, @is_disputed) } else { none }
   explained = least_rain(direct, @jump(last, sample)) else {
     if sample.time == newest.time { return (:conflicting, none) }
-    @suspect = sample
+    (@suspect, @last_break) = (sample, sample.time)
     if trusts_last { @held_in_a_row += 1 }
     return (:held, none)
   }
 
-  interval = @undo_fall(explained, sample) else explained
+  var interval = @undo_fall(explained, sample) else explained
+  if @late_count is some(count) and reaches(interval, sample, count) { interval.is_outage = true }
+
+  if sample.counter < last.counter { @last_break = sample.time }
   if sample.counter != last.counter {
     @count_before_fall = if interval.is_restart() { last.counter } else { none }
   }
 
   is_disputable = interval.is_outage and not interval.may_miss_rain()
   @outage = if is_disputable { Outage { from: last, tips: interval.tips } } else { none }
-  @is_disputed = false
+  (@is_disputed, @late_count) = (false, none)
 
   (@last, @suspect, @held_in_a_row) = (sample, none, 0)
   (:counted, interval)
+}
+
+// A save of the first version doesn't say when a reading was last held or fell, so any reading up
+// to its newest may be a repeat.
+pub fn Counter.assume_break(edit self) { @last_break = (@suspect else @last)?.time }
+
+// Whether an interval took the counter up to a higher count than it began at, or past it. If a late
+// reading showed that count, some of the rain had fallen by then, and nobody knows when that was.
+fn reaches(interval: Interval, sample: Sample, count: Int) -> Bool {
+  interval.change is :rolled_over or (interval.change is :advanced and sample.counter >= count)
 }
 
 // Whether a sample shows more rain in the outage than the count at its end did, as when that count
@@ -267,6 +310,7 @@ pub spec fn is_faithful(before: Counter, to: Sample, interval: Interval) -> Bool
     and interval.is_outage
       == (seconds > gauge.max_silence
         or before.is_disputed
+        or before.catches_up(to, interval.change)
         or before.tips_above_fall(to) is not none)
     and interval.micrometers == interval.tips * gauge.micrometers_per_tip
     and is_believable(gauge, interval.tips, seconds)
@@ -386,6 +430,34 @@ pub spec fn remembers_outage(
     and if after.outage is some(outage) {
       outage.from == before.last and outage.tips == interval.tips
     }
+}
+
+// An interval that reaches any late reading's higher count reaches the lowest, so that's kept until
+// the next interval ends.
+pub spec fn remembers_late_count(
+  before: Counter,
+  sample: Sample,
+  after: Counter,
+  verdict: Verdict,
+) -> Bool {
+  spec has_fallen = verdict is :counted and sample.counter < (before.last?.counter else 0)
+
+  after.last_break == (if verdict is :held or has_fallen { sample.time } else { before.last_break })
+    and if verdict is :counted {
+      after.late_count is none
+    } else if before.is_outrun_by(sample) {
+      after.late_count == min(before.late_count else sample.counter, sample.counter)
+    } else {
+      after.late_count == before.late_count
+    }
+}
+
+// No reading that had come in before a save of the first version can be a late one with a higher
+// count afterward, and nothing else changes.
+pub spec fn assumes_break(saved: Counter, restored: Counter) -> Bool {
+  restored == Counter { ..saved, last_break: restored.last_break } and every time: Time {
+    saved.has_reached(time) == (time <= (restored.last_break else -1))
+  }
 }
 
 // The verdict says what became of the reading, and only a good one is counted from next time.

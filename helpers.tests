@@ -1,3 +1,4 @@
+import random
 import ./gauge { Gauge }
 import ./raingauge { Network }
 import ./station { Settings }
@@ -41,4 +42,11 @@ pub fn after_restart(network: Network) -> Network {
   var fresh = Network.new()
   _ = fresh.restore(network.save())
   fresh
+}
+
+// Returns a reading of any kind: on time or late, and with a count that stands, rises, falls, rolls
+// over or leaps.
+pub fn any_reading(edit rng: random.Rng, sent: Int) -> (Int, Int) {
+  time = 900 * max(0, sent + 1 - rng.below(2) * rng.below(6))
+  (time, [0, 100, 300, 65_450][rng.below(4)] + 20 * rng.below(5))
 }

@@ -8,10 +8,10 @@ must not panic
 
 import bytes { Bytes }
 import ./counter {
-  counts_in_full, is_faithful, keeps_its_place, remembers_fall, remembers_outage, settles_doubt,
-  shuts_out_garbage,
+  counts_in_full, is_faithful, keeps_its_place, remembers_fall, remembers_late_count,
+  remembers_outage, settles_doubt, shuts_out_garbage,
 }
-import ./envelope { BadSave, contents_of, is_intact, is_other_version }
+import ./envelope { BadSave, contents_of, is_first_version, is_intact, is_other_version }
 import ./gauge { Gauge, Sample, Time, latest_time }
 import ./station {
   BadStation, BadThresholds, Settings, Station, Update, carries_on, cuts_at_dry_spells,
@@ -174,6 +174,7 @@ export fn Network.push(edit self, reading: Reading, now: Int) -> Update fails Re
       and keeps_its_place(before.counter, sample, after.counter, result.verdict)
       and remembers_fall(before.counter, sample, after.counter, result.interval)
       and remembers_outage(before.counter, sample, after.counter, result.interval)
+      and remembers_late_count(before.counter, sample, after.counter, result.verdict)
       and if result.interval is some(interval) { is_faithful(before.counter, sample, interval) }
   }
 
@@ -228,7 +229,7 @@ spec fn is_silent(station: Station, now: Int) -> Bool {
 // Returns every station's number, settings and state, as bytes that `restore` takes, in any process
 // on any machine. It changes nothing, and closes no storm.
 export fn Network.save(self) -> List<u8> {
-  claim is_save_of(result, self)
+  claim is_save_of(result, self) and not is_first_version(result)
 
   envelope.wrap(bytes.encode(self))
 }
@@ -239,6 +240,7 @@ export fn Network.save_station(self, id: u64) -> List<u8> fails UnknownStation {
   claim if succeeds {
     any alone: Network {
       is_save_of(result, alone)
+        and not is_first_version(result)
         and alone.stations.size == 1
         and identical(alone.stations.get(id), @stations.get(id))
     }
@@ -275,7 +277,9 @@ export fn Network.restore(edit self, save: [u8]) -> List<u64> fails BadSave {
     if is_save_of(save, saved) {
       if succeeds {
         result.size == saved.stations.size and every id, station in saved.stations {
-          result.has(id) and @stations.get(id) is some(added) and carries_on(station, added)
+          result.has(id)
+            and @stations.get(id) is some(added)
+            and carries_on(station, added, is_first_version(save))
         }
       } else {
         fails BadSave.already_added(id) and is_lowest_in_both(id, saved, old self)
@@ -287,18 +291,21 @@ export fn Network.restore(edit self, save: [u8]) -> List<u64> fails BadSave {
   ids = restored.stations.keys().sorted()
   if ids.first_where(id => @stations.has(id)) is some(id) { fail :already_added(id) }
 
+  is_first = is_first_version(save)
   prove every saved: Station, read_back: Station, added: Station {
-    if read_back == saved and carries_on(read_back, added) { carries_on(saved, added) }
+    if read_back == saved and carries_on(read_back, added, is_first) {
+      carries_on(saved, added, is_first)
+    }
   }
 
   spec read_back = restored
-  restored.follow_every_period()
+  restored.bring_up_to_date(is_first)
   prove every saved: Network {
     if is_save_of(save, saved) {
       every id, station in saved.stations {
         read_back.stations.get(id) == station
           and restored.stations.get(id) is some(added)
-          and carries_on(station, added)
+          and carries_on(station, added, is_first)
       }
     }
   }
@@ -330,18 +337,17 @@ fn Network.add_all(edit self, take saved: Map<u64, Station>) {
   }
 }
 
-// Brings the stations of an older save up to date.
-fn Network.follow_every_period(edit self) {
+fn Network.bring_up_to_date(edit self, is_first: Bool) {
   claim @stations.size == (old @stations).size and @follows_every_period()
   claim every id: u64 {
     if (old @stations).get(id) is some(before) {
-      @stations.get(id) is some(after) and carries_on(before, after)
+      @stations.get(id) is some(after) and carries_on(before, after, is_first)
     } else {
       not @stations.has(id)
     }
   }
 
-  for _, edit station in @stations { station.follow_every_period() }
+  for _, edit station in @stations { station.bring_up_to_date(is_first) }
 }
 
 spec fn is_save_of(save: [u8], network: Network) -> Bool {

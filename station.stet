@@ -3,7 +3,7 @@
 
 import bytes { Bytes }
 import ./alarms { Alarms, with_alarms }
-import ./counter { Counter, Verdict, takes_in_once }
+import ./counter { Counter, Verdict, assumes_break, takes_in_once }
 import ./gauge { BadGauge, Gauge, Interval, Sample, Time }
 import ./history { already_reached, announces, storm_with, sums_up }
 import ./storm { Cutter, Ending, Storm }
@@ -97,7 +97,7 @@ pub fn Station.push(edit self, sample: Sample) -> Update {
 
 pub fn Station.set_thresholds(edit self, position: Int, thresholds: [Int]) -> List<Int>
     fails BadThresholds {
-  // The two only disagree in an older save, before `follow_every_period`.
+  // The two only disagree in an older save, before `bring_up_to_date`.
   if not (@alarms.has_period(position) and position < @cutter.periods.size) { fail :unknown_period }
   if thresholds.find_where(depth => depth < 1) is some(index) { fail :threshold(index) }
 
@@ -105,11 +105,12 @@ pub fn Station.set_thresholds(edit self, position: Int, thresholds: [Int]) -> Li
   @alarms.set_thresholds(position, thresholds)
 }
 
-// Older saves have no alarms for a period with no thresholds, so it starts from the open storm's
-// rain.
-pub fn Station.follow_every_period(edit self) {
-  claim carries_on(old self, self)
+// Fills in what an earlier build didn't save. The oldest saves have no alarms for a period with no
+// thresholds, so it starts from the open storm's rain.
+pub fn Station.bring_up_to_date(edit self, is_first_version: Bool) {
+  claim carries_on(old self, self, is_first_version)
 
+  if is_first_version { @counter.assume_break() }
   if not @alarms.follows(@cutter.periods) { @alarms.fill_in(@cutter.windows()) }
 }
 
@@ -158,7 +159,10 @@ pub spec fn ignores_repeats(
   })
     and takes_in_once(before.counter, sample, after.counter)
     and if not before.counter.is_news(sample) {
-      is_empty and (before.counter.is_contradicted_by(sample) or identical(after, before))
+      is_empty
+        and (before.counter.is_contradicted_by(sample)
+          or before.counter.is_outrun_by(sample)
+          or identical(after, before))
     }
 }
 
@@ -310,12 +314,19 @@ pub spec fn keeps_its_storm(before: Station, after: Station) -> Bool {
     }
 }
 
-// A station is restored just as it was saved. One from an older save may also gain alarms for its
-// periods with no thresholds, and keeps those that it had.
-pub spec fn carries_on(saved: Station, restored: Station) -> Bool {
+// A station is restored just as it was saved, but one of the first version gains a time up to which
+// late readings are disregarded. One from an older save may also gain alarms for its periods with
+// no thresholds, and keeps those that it had.
+pub spec fn carries_on(saved: Station, restored: Station, is_first_version: Bool) -> Bool {
   restored.follows_every_period()
-    and (if saved.follows_every_period() { restored == saved })
-    and restored.counter == saved.counter
+    and (if saved.follows_every_period() {
+      restored.alarms == saved.alarms and (is_first_version or restored == saved)
+    })
+    and (if is_first_version {
+      assumes_break(saved.counter, restored.counter)
+    } else {
+      restored.counter == saved.counter
+    })
     and restored.cutter == saved.cutter
     and if saved.alarms.periods() == with_alarms(saved.cutter.periods) {
       every history: [Interval] {

@@ -1,7 +1,7 @@
 // Draws each kind of fault that could pass for a downpour, and compares the answers with what fell.
 
 import random
-import ../helpers { monsoon_settings }
+import ../helpers { any_reading, monsoon_settings }
 import ../raingauge { Network, Reading, Silence }
 import ../station { Update }
 
@@ -136,13 +136,6 @@ test "however far a clock goes back, the rain that it hid is in no short period"
 
     (fell_when_behind, fell_since) = (0, 0)
   }
-}
-
-// Returns a reading of any kind: on time or late, and with a count that stands, rises, falls, rolls
-// over or leaps.
-fn any_reading(edit rng: random.Rng, sent: Int) -> (Int, Int) {
-  time = 900 * max(0, sent + 1 - rng.below(2) * rng.below(6))
-  (time, [0, 100, 300, 65_450][rng.below(4)] + 20 * rng.below(5))
 }
 
 test "a reading that was counted or held changes nothing, whenever it comes again" (seed: u64) {

@@ -205,11 +205,11 @@ test "a reading with no more rain, or with too much, doesn't dispute an outage" 
 
 test "only a reading from within the latest outage disputes it, and only if that's unmarked" {
   readings = each(
-    "1:00 4000, 7:00 4000, 1:00 4001, 7:15 4002",
+    "1:00 4000, 7:00 4000, 1:00 4003, 7:15 4002",
     "1:00 4000, 7:00 4000, 7:10 31000, 7:05 4001, 7:15 4002",
     "1:00 4000, 7:00 4000, 7:00 40, 7:15 4002",
     "6:45 4000, 7:00 4000, 7:00 4002, 7:15 4002",
-    "1:00 4000, 6:45 4000, 7:00 4000, 2:00 4002, 7:15 4002",
+    "1:00 4000, 6:45 4000, 7:00 4000, 2:00 4003, 7:15 4002",
     "1:00 0, 7:00 0, 7:00 2, 7:15 2",
   )
 
@@ -336,4 +336,26 @@ test "nor does a copy of a reading from before a fall, or of a held one" {
   readings = "0:00 4000, 0:15 4160, 0:30 4010, 0:45 4150, 1:00 4150, 0:15 4160, 1:15 4190"
   expect run_both_ways(readings).answers.last()
     == "1:00-1:15 advanced 40, 15 mm in 15 min with 20 mm 1:00-1:15"
+}
+
+test "any one of several late counts will do, and they only touch the next interval" {
+  late = each("0:05 4020, 0:10 4900", "0:05 4900, 0:10 4020")
+  expect run_both_ways("0:00 4000, 0:15 4000, {late}, 0:30 4020, 0:45 4022").answers[3..]
+    == ["0:15-0:30 advanced 20 outage", "0:30-0:45 advanced 2"]
+  expect run_both_ways("0:00 4000, 0:15 4000, 0:05 4020, 0:30 4000, 0:45 4020").answers[2..]
+    == ["0:15-0:30 unchanged 0", "0:30-0:45 advanced 20"]
+}
+
+test "a late count that disputes no outage can still make one" {
+  readings = each(
+    "1:00 4000, 7:00 4000, 1:00 4001, 7:15 4002",
+    "1:00 4000, 6:45 4000, 7:00 4000, 2:00 4002, 7:15 4002",
+  )
+
+  expect run_both_ways(readings).answers.last() == "7:00-7:15 advanced 2 outage"
+}
+
+test "a reading that's held afterward doesn't undo a late count" {
+  expect run_both_ways("3:00 4000, 0:15 4010, 3:15 31000, 3:15 4130").answers.last()
+    == "3:00-3:15 advanced 130 outage"
 }

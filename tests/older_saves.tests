@@ -1,10 +1,17 @@
-// Restores a save from before thresholds could be changed, when alarms followed only the periods
-// that had some.
+// Restores saves of the first version. The oldest are from before thresholds could be changed, when
+// alarms followed only the periods that had some.
 
+import bytes { Bytes }
 import codec
-import ../helpers { after_restart, monsoon_settings }
+import crc { crc32 }
+import random
+import ../alarms { Alarms }
+import ../counter { Outage }
+import ../gauge { Gauge, Sample }
+import ../helpers { after_restart, any_reading, monsoon_settings }
 import ../raingauge { Network, Reading }
-import ../station { Settings, Update }
+import ../station { Settings, Station, Update }
+import ../storm { Cutter }
 import ../window { Period }
 
 // What that build saved of `unbroken_network`. Keep these bytes as they are.
@@ -82,4 +89,64 @@ test "a period that had no thresholds lacks only the storms that closed before a
 
   // The save doesn't have the 60 mm for this period. See NOTES.md.
   expect network.set_thresholds(1, 2, [20_000, 20_001]) == [20_000]
+}
+
+// The types that the first version saved.
+data FirstNetwork is Bytes { stations: Map<u64, FirstStation> }
+data FirstStation { counter: FirstCounter, cutter: Cutter, alarms: Alarms }
+
+data FirstCounter {
+  gauge: Gauge,
+  last: Sample?,
+  suspect: Sample?,
+  held_in_a_row: Int,
+  count_before_fall: Int?,
+  outage: Outage?,
+  is_disputed: Bool,
+}
+
+// Returns a network that has restored a save of the first version, with these as station 1.
+fn from_first_version(station: Station, alarms: Alarms) -> Network {
+  now = station.counter
+  counter = FirstCounter {
+    gauge: now.gauge,
+    last: now.last,
+    suspect: now.suspect,
+    held_in_a_row: now.held_in_a_row,
+    count_before_fall: now.count_before_fall,
+    outage: now.outage,
+    is_disputed: now.is_disputed,
+  }
+
+  first = FirstStation { counter, cutter: station.cutter, alarms }
+  contents = bytes.encode(FirstNetwork { stations: Map.of_pairs([(u64(1), first)]) })
+  var save = concat(["RAINSAVE", u32(1).le_bytes(), u64(contents.size).le_bytes(), contents])
+  save.put_le32(crc32(0, save))
+
+  var network = Network.new()
+  expect network.restore(save) == [1]
+  network
+}
+
+test "a reading that an earlier build counted or held changes nothing either" (seed: u64) {
+  var rng = random.new(seed), station = Station.new(monsoon_settings), taken = List<Reading>()
+  for sent in 0..rng.below(20) {
+    (time, counter) = any_reading(edit rng, sent)
+    if station.push(Sample { time, counter }).verdict is :first | :counted | :held {
+      taken.push(Reading { station: 1, time, counter })
+    }
+  }
+
+  var network = from_first_version(station, station.alarms)
+  before = network.save()
+  for reading in taken { expect network.push(reading, reading.time).interval is none }
+  expect network.save() == before
+}
+
+test "after a save of the first version, a late reading counts if it's newer than the save" {
+  var network = restored_network()
+  _ = network.report(645, 4160)
+  (minute, is_outage) = each((630, false), (631, true))
+  expect network.report(minute, 4161).verdict == :late
+  expect network.report(660, 4170).interval?.is_outage == is_outage
 }
