@@ -359,3 +359,30 @@ test "a reading that's held afterward doesn't undo a late count" {
   expect run_both_ways("3:00 4000, 0:15 4010, 3:15 31000, 3:15 4130").answers.last()
     == "3:00-3:15 advanced 130 outage"
 }
+
+test "a wrong count that comes twice makes no rain" {
+  wrong = each(65_535, 31_000)
+  dry = run_both_ways("0:00 100, 0:15 {wrong}, 0:30 {wrong}, 0:45 100")
+  expect dry.answers == ["held", "0:00-0:30 jumped 0 outage", "0:30-0:45 jumped 0 outage"]
+  expect dry.storm(period: 0) == "none"
+}
+
+test "after a stuck count, only the tips since the last good one before it are rain" {
+  wet = run_both_ways("0:00 4040, 0:15 3912, 0:30 3912, 0:45 3912, 1:00 4050, 1:15 4090")
+  expect wet.answers[3..]
+    == ["0:45-1:00 jumped 10 outage", "1:00-1:15 advanced 40, 15 mm in 15 min with 20 mm 1:00-1:15"]
+
+  expect wet.storm(period: 0) == "25 mm, peak 20 mm 1:00-1:15, 5 mm left out"
+}
+
+test "a counter that goes on from where it jumped to is counted in full" {
+  expect run_both_ways("0:00 4000, 0:15 9000, 0:30 9000, 0:45 9040").answers.last()
+    == "0:30-0:45 advanced 40, 15 mm in 15 min with 20 mm 0:30-0:45"
+  expect run_both_ways("0:00 4040, 0:15 3912, 0:30 3912, 0:45 3952, 1:00 4052").answers.last()
+    == "0:45-1:00 advanced 100, 30 mm in 60 min with 70 mm 0:30-1:00, "
+      + "50 mm in 60 min with 70 mm 0:30-1:00"
+
+  garbage = "0:00 4000, 0:15 31000, 0:30 52000, 0:45 17000"
+  expect run_both_ways("{garbage}, 1:00 4000, 1:15 4000, 1:30 4040").answers.last()
+    == "1:15-1:30 advanced 40, 15 mm in 15 min with 20 mm 1:15-1:30"
+}
