@@ -153,3 +153,30 @@ test "a reading that was counted or held changes nothing, whenever it comes agai
     expect network.save() == before
   }
 }
+
+test "a count that sticks at a wild value never adds rain, or loses any unmarked" (seed: u64) {
+  var rng = random.new(seed), time = 0, total = [1, 4000, 65_400][rng.below(3)] + rng.below(130)
+  var network = station_at(total), fell = 0, counted = 0, is_marked = false
+
+  // It may be anywhere, but a count near the true one or the top makes the return believable.
+  wild = [total - 1 - rng.below(150), 65_535 - rng.below(150), rng.below(65_536)][rng.below(3)]
+  stuck = wild.floor_mod(65_536)
+  stuck_reports = 2 + rng.below(4)
+  for sent in 0..stuck_reports + 4 {
+    time += 900 * if sent > 0 and rng.below(4) == 0 { 2 + rng.below(30) } else { 1 }
+    tips = rng.below(2) * rng.below(20)
+    total += tips
+    fell += tips
+
+    // A wrong count that rain or a restart would explain is believed, as README.md says.
+    update = network.report(time, if sent < stuck_reports { stuck } else { total % 65_536 })
+    if sent == 0 and update.verdict is not :held { return }
+
+    interval = update.interval else continue
+    counted += interval.tips
+    is_marked = is_marked or interval.may_miss_rain()
+    expect counted <= fell and (counted == fell or is_marked)
+    expect interval.is_outage or interval.tips <= tips
+    if sent == stuck_reports and interval.tips > 0 { expect interval.may_miss_rain() }
+  }
+}
