@@ -20,11 +20,13 @@
    - A restart from within it is taken for a sure rollover, if the rate allows one. That invents up
      to `rollover_margin` tips, which can start a storm and raise alarms, and nothing marks them.
    - A rollover from further down loses the tips up to the top, and is marked as a gap.
+   The one exception is a rollover that's taken for a return from a jump, which counts fewer tips, with a mark.
 6. A threshold is announced by the very report that takes a period's rain up to it, wherever the storms
    are cut.
 7. No report, however garbled, brings down the daemon or disturbs another station.
-8. Wherever the daily limit, a row of held readings or a return to the count before a fall leaves tips
-   uncounted, the interval is marked as possibly missing rain. That goes for a rollover's tips too.
+8. Wherever the daily limit, a row of held readings, a return to the count before a fall or a return from a
+   jump leaves tips uncounted, the interval is marked as possibly missing rain. That goes for a rollover's
+   tips too.
 9. A restored station answers every later call exactly as the saved one would have.
 10. A refused restore changes nothing, and no bytes bring down the daemon or disturb another station.
     Forged ones may give wrong rain, but never a crash, a hang or memory out of proportion to their size.
@@ -69,6 +71,10 @@ The figures are for the settings of hosts/c/ingest.c, unless they say otherwise.
   bucket, 60 mm in an outage is given as a sure 8.8 mm, and exactly 51.2 mm as dry.
 - A count that no believable rain explains is held. If the next reading follows on from it with less
   rain than from the last good one, the counter jumped, and the leap is a gap and not rain.
+- After such a jump, take the first counted reading with a different count. If it follows on from the last
+  good reading before the jump, with fewer tips than it would otherwise count, only those are counted. Its
+  interval is a jump and an outage, however brief. A later jump by way of a held reading replaces the first,
+  even if it's also a return from it. A save of version 1 remembers no jump.
 - Once three readings in a row have been held, nothing more is counted from the last good one, not even
   an intact copy of the third. Each newer reading is held until one follows on from the held one before
   it, and that's a jump. A reading that's repeated, ignored or refused neither adds to the row nor

@@ -48,10 +48,16 @@ pub type Counter {
   // The time of the latest reading that was held, or counted with a lower count than before. Up to
   // then, a late reading with a higher count may be a repeat.
   pub readonly last_break: Time? = none,
+  // The last good reading before a jump by way of a held one, until a different count is counted.
+  pub readonly before_jump: Sample? = none,
 }
   claim if @last is none { @outage is none and not @is_disputed }
   claim if @outage is some(outage) { outage.from.counter < @gauge.counter_size }
   claim if @count_before_fall is some(count) { @last is some(last) and last.counter < count }
+  claim if @before_jump is some(good) {
+    good.counter < @gauge.counter_size and @last is some(last) and good.time < last.time
+  }
+
   claim 0 <= @held_in_a_row <= longest_row and (@held_in_a_row == 0) == (@suspect is none)
   claim if @last is some(last) { last.counter < @gauge.counter_size }
   claim if @suspect is some(suspect) {
@@ -94,6 +100,18 @@ spec fn Counter.tips_above_fall(self, sample: Sample) -> Int? {
   spec is_direct = @tips_from_last(sample) is not none and @tips_since_leap(sample) is none
 
   if is_direct and tips >= 0 { tips } else { none }
+}
+
+// The tips since the last good reading before a jump, if the sample is the first with a different
+// count, and follows on from that reading with fewer than it would otherwise count.
+spec fn Counter.tips_on_return(self, sample: Sample) -> Int? {
+  good = try @before_jump
+  otherwise =
+    try (@tips_since_leap(sample) else @tips_above_fall(sample) else @tips_from_last(sample))
+  if sample.counter == @last?.counter or not runs_on(@gauge, good, sample) { return none }
+
+  spec tips = tips_forward(@gauge, good, sample)
+  if tips < otherwise { tips } else { none }
 }
 
 // Whether a sample can still tell the counter something. A count that wasn't believed leaves its
@@ -183,6 +201,7 @@ pub fn Counter.advance(edit self, sample: Sample) -> (Verdict, Interval?) {
   claim shuts_out_garbage(old self, sample, result.1)
   claim keeps_its_place(old self, sample, self, result.0)
   claim remembers_fall(old self, sample, self, result.1)
+  claim remembers_jump(old self, sample, self, result.1)
   claim remembers_outage(old self, sample, self, result.1)
   claim remembers_late_count(old self, sample, self, result.0)
 
@@ -212,12 +231,16 @@ pub fn Counter.advance(edit self, sample: Sample) -> (Verdict, Interval?) {
   }
 
   var interval = @undo_fall(explained, sample) else explained
+  if sample.counter != last.counter { interval = @undo_jump(interval, sample) else interval }
   if @late_count is some(count) and reaches(interval, sample, count) { interval.is_outage = true }
 
   if sample.counter < last.counter { @last_break = sample.time }
   if sample.counter != last.counter {
     @count_before_fall = if interval.is_restart() { last.counter } else { none }
+    @before_jump = none
   }
+
+  if explained.change is :jumped { @before_jump = last }
 
   is_disputable = interval.is_outage and not interval.may_miss_rain()
   @outage = if is_disputable { Outage { from: last, tips: interval.tips } } else { none }
@@ -279,6 +302,16 @@ fn Counter.undo_fall(self, interval: Interval, sample: Sample) -> Interval? {
   Interval { ..above, change: :jumped, is_outage: true }
 }
 
+// A counter that goes back to where it was before a jump was probably stuck at a wrong count. The
+// tips since then may have fallen at any time, so the interval is an outage.
+fn Counter.undo_jump(self, interval: Interval, sample: Sample) -> Interval? {
+  proved require sample.counter < @gauge.counter_size and @time() < sample.time
+
+  since = try following_on(@gauge, try @before_jump, sample)
+  if since.tips >= interval.tips { return none }
+  Interval { ..since, start: interval.start, change: :jumped, is_outage: true }
+}
+
 // The tips that take the counter from one sample to the other, if it doesn't restart.
 spec fn tips_forward(gauge: ValidGauge, from: Sample, to: Sample) -> Int {
   to.counter - from.counter + if to.counter < from.counter { gauge.counter_size } else { 0 }
@@ -311,7 +344,8 @@ pub spec fn is_faithful(before: Counter, to: Sample, interval: Interval) -> Bool
       == (seconds > gauge.max_silence
         or before.is_disputed
         or before.catches_up(to, interval.change)
-        or before.tips_above_fall(to) is not none)
+        or before.tips_above_fall(to) is not none
+        or before.tips_on_return(to) is not none)
     and interval.micrometers == interval.tips * gauge.micrometers_per_tip
     and is_believable(gauge, interval.tips, seconds)
     // A count that isn't marked as doubtful is exactly how far the counter moved.
@@ -328,7 +362,7 @@ pub spec fn is_faithful(before: Counter, to: Sample, interval: Interval) -> Bool
 
 // Believable rain is counted in full, across a rollover too, and even if a garbled copy of its
 // report came first. Only a held reading from another time, or three in a row, can be in the way.
-// Tips that only take the counter back to where it fell from aren't rain.
+// Tips that only take the counter back to where it fell or jumped from aren't rain.
 pub spec fn counts_in_full(before: Counter, sample: Sample, counted: Interval?) -> Bool {
   last = before.last else return true
   spec gauge = before.gauge
@@ -338,7 +372,7 @@ pub spec fn counts_in_full(before: Counter, sample: Sample, counted: Interval?) 
   spec is_in_reach = (last.counter <= sample.counter or is_near_top) and before.held_in_a_row < 3
 
   if is_next and is_in_reach and is_believable(gauge, tips, sample.time - last.time) {
-    counted?.tips == (before.tips_above_fall(sample) else tips)
+    counted?.tips == (before.tips_on_return(sample) else before.tips_above_fall(sample) else tips)
   }
 }
 
@@ -366,7 +400,11 @@ pub spec fn settles_doubt(before: Counter, sample: Sample, counted: Interval?) -
   spec gauge = before.gauge
   spec direct = before.tips_from_last(sample)
 
-  if (before.tips_since_leap(sample) else before.tips_above_fall(sample)) is some(tips) {
+  spec in_jump = before.tips_on_return(sample)
+    else before.tips_since_leap(sample)
+    else before.tips_above_fall(sample)
+
+  if in_jump is some(tips) {
     return counted is some(interval) and interval.change is :jumped and interval.tips == tips
   }
 
@@ -383,13 +421,15 @@ pub spec fn settles_doubt(before: Counter, sample: Sample, counted: Interval?) -
 }
 
 // After three held readings, only one that agrees with the last of them brings any rain. That's
-// just the tips between the two, however old the last good reading is, and it's marked.
+// just the tips between the two, however old the last good reading is, or fewer if it returns from
+// an earlier jump, and it's marked.
 pub spec fn shuts_out_garbage(before: Counter, sample: Sample, counted: Interval?) -> Bool {
   if before.held_in_a_row >= 3 and counted is some(interval) {
     before.suspect is some(held)
       and held.time < sample.time
       and runs_on(before.gauge, held, sample)
-      and interval.tips == tips_forward(before.gauge, held, sample)
+      and interval.tips
+        == (before.tips_on_return(sample) else tips_forward(before.gauge, held, sample))
       and interval.may_miss_rain()
   }
 }
@@ -412,6 +452,23 @@ pub spec fn remembers_fall(
     and if before.count_before_fall is some(old_count) and interval.change is :advanced {
       sample.counter < old_count
     }
+}
+
+// The last good reading before a jump by way of a held one is kept until a different count is
+// counted, or another such jump replaces it.
+pub spec fn remembers_jump(
+  before: Counter,
+  sample: Sample,
+  after: Counter,
+  counted: Interval?,
+) -> Bool {
+  if counted is not none and before.tips_since_leap(sample) is not none {
+    after.before_jump == before.last
+  } else if counted is not none and sample.counter != before.last?.counter {
+    after.before_jump is none
+  } else {
+    after.before_jump == before.before_jump
+  }
 }
 
 // Only the latest interval can be disputed, and only if it's an outage that isn't marked as missing

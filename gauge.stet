@@ -72,7 +72,9 @@ pub type Change =
   | unchanged_or_restarted
   // It leapt to a value that no rain explains, and went on from there, as when a logger is
   // replaced. Only the tips since the leap are counted. Or it came back from a restart to the old
-  // count or beyond, as after a false 0, and only the tips above that count are.
+  // count or beyond, as after a false 0, and only the tips above that count are. Or it came back
+  // from a leap, as after a stuck count, and only the tips since the last good reading before that
+  // are.
   | jumped
 
 // The time between two readings, and the rain that's known to have fallen in it.

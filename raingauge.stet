@@ -8,8 +8,8 @@ must not panic
 
 import bytes { Bytes }
 import ./counter {
-  counts_in_full, is_faithful, keeps_its_place, remembers_fall, remembers_late_count,
-  remembers_outage, settles_doubt, shuts_out_garbage,
+  counts_in_full, is_faithful, keeps_its_place, remembers_fall, remembers_jump,
+  remembers_late_count, remembers_outage, settles_doubt, shuts_out_garbage,
 }
 import ./envelope { BadSave, contents_of, is_first_version, is_intact, is_other_version }
 import ./gauge { Gauge, Sample, Time, latest_time }
@@ -173,6 +173,7 @@ export fn Network.push(edit self, reading: Reading, now: Int) -> Update fails Re
       and @stations.get(id) is some(after)
       and keeps_its_place(before.counter, sample, after.counter, result.verdict)
       and remembers_fall(before.counter, sample, after.counter, result.interval)
+      and remembers_jump(before.counter, sample, after.counter, result.interval)
       and remembers_outage(before.counter, sample, after.counter, result.interval)
       and remembers_late_count(before.counter, sample, after.counter, result.verdict)
       and if result.interval is some(interval) { is_faithful(before.counter, sample, interval) }

@@ -162,6 +162,7 @@ test "a count that sticks at a wild value never adds rain, or loses any unmarked
   wild = [total - 1 - rng.below(150), 65_535 - rng.below(150), rng.below(65_536)][rng.below(3)]
   stuck = wild.floor_mod(65_536)
   stuck_reports = 2 + rng.below(4)
+  var stuck_until = 0
   for sent in 0..stuck_reports + 4 {
     time += 900 * if sent > 0 and rng.below(4) == 0 { 2 + rng.below(30) } else { 1 }
     tips = rng.below(2) * rng.below(20)
@@ -171,12 +172,20 @@ test "a count that sticks at a wild value never adds rain, or loses any unmarked
     // A wrong count that rain or a restart would explain is believed, as README.md says.
     update = network.report(time, if sent < stuck_reports { stuck } else { total % 65_536 })
     if sent == 0 and update.verdict is not :held { return }
+    if sent < stuck_reports { stuck_until = time }
 
     interval = update.interval else continue
     counted += interval.tips
     is_marked = is_marked or interval.may_miss_rain()
     expect counted <= fell and (counted == fell or is_marked)
-    expect interval.is_outage or interval.tips <= tips
+
+    // If the true count rolled over meanwhile, a restart explains it with less rain, and so stands.
+    if interval.is_restart() {
+      expect interval.start == stuck_until and interval.tips == total - 65_536
+    } else {
+      expect interval.is_outage or interval.tips <= tips
+    }
+
     if sent == stuck_reports and interval.tips > 0 { expect interval.may_miss_rain() }
   }
 }

@@ -386,3 +386,29 @@ test "a counter that goes on from where it jumped to is counted in full" {
   expect run_both_ways("{garbage}, 1:00 4000, 1:15 4000, 1:30 4040").answers.last()
     == "1:15-1:30 advanced 40, 15 mm in 15 min with 20 mm 1:15-1:30"
 }
+
+test "the reading before a jump outlasts outages and readings that aren't counted" {
+  between = each("7:00 3912", "7:00 31000", "0:30 9", "0:10 9")
+  expect run_both_ways("0:00 4040, 0:15 3912, 0:30 3912, {between}, 7:15 4042").answers.last()
+      is some(answer)
+    and answer.ends_with("7:15 jumped 2 outage")
+}
+
+test "a return from a jump may roll over, or come by way of a held reading" {
+  expect run_both_ways("0:00 65530, 0:15 65400, 0:30 65400, 0:45 4").answers.last()
+    == "0:30-0:45 jumped 10 outage"
+  expect run_both_ways("0:00 4000, 0:15 9000, 0:30 9000, 0:35 3990, 0:45 4010").answers.last()
+    == "0:30-0:45 jumped 10 outage"
+}
+
+test "a return that a restart explains with fewer tips is a restart" {
+  expect run_both_ways("0:00 65522, 0:15 65390, 0:30 65390, 0:45 24").answers.last()
+    == "0:30-0:45 restarted 24"
+}
+
+test "a later jump takes the place of the first" {
+  jumps = "0:00 4040, 0:15 9000, 0:30 9000, 0:45 3912, 1:00 3912"
+  expect run_both_ways("{jumps}, 1:15 4040").answers.last() is some(answer)
+    and answer.starts_with("1:00-1:15 advanced 128, ")
+  expect run_both_ways("{jumps}, 99:00 9002").answers.last() == "1:00-99:00 jumped 2 outage"
+}

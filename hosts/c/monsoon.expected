@@ -18,16 +18,19 @@ line 21 refused: time in the future
 3 gap: at least 0.0 mm from Jul 15 00:00 to Jul 15 00:15 (the counter rolled over or restarted)
 3 held: no rain explains the count
 3 gap: at least 0.0 mm from Jul 15 00:15 to Jul 15 00:45 (the counter jumped)
-3 ALARM: 15.0 mm in 15 min reached, with 68.0 mm from Jul 15 00:45 to Jul 15 01:00
-3 ALARM: 30.0 mm in 60 min reached, with 68.0 mm from Jul 15 00:45 to Jul 15 01:00
-3 ALARM: 50.0 mm in 60 min reached, with 68.0 mm from Jul 15 00:45 to Jul 15 01:00
+3 gap: at least 0.0 mm from Jul 15 00:45 to Jul 15 01:00 (the counter jumped)
+3 held: no rain explains the count
+3 gap: at least 0.0 mm from Jul 15 01:00 to Jul 15 01:30 (the counter jumped)
+3 ALARM: 15.0 mm in 15 min reached, with 68.0 mm from Jul 15 01:45 to Jul 15 02:00
+3 ALARM: 30.0 mm in 60 min reached, with 68.5 mm from Jul 15 01:30 to Jul 15 02:00
+3 ALARM: 50.0 mm in 60 min reached, with 68.5 mm from Jul 15 01:30 to Jul 15 02:00
 1 ignored: older than the newest reading
 2 STORM: 5.5 mm from Jul 15 10:00 to Jul 15 10:45, may have begun earlier, cut short
     wettest 15 min: 3.0 mm from Jul 15 10:00 to Jul 15 10:15
     wettest 60 min: 5.5 mm from Jul 15 10:00 to Jul 15 10:45
     wettest 1440 min: 5.5 mm from Jul 15 10:00 to Jul 15 10:45
     gap: at least 1.0 mm from Jul 15 10:15 to Jul 15 10:30 (the gauge restarted)
-3 STORM: 68.0 mm from Jul 15 00:45 to Jul 15 01:00, may have begun earlier, cut short
-    wettest 15 min: 68.0 mm from Jul 15 00:45 to Jul 15 01:00
-    wettest 60 min: 68.0 mm from Jul 15 00:45 to Jul 15 01:00
-    wettest 1440 min: 68.0 mm from Jul 15 00:45 to Jul 15 01:00
+3 STORM: 68.5 mm from Jul 15 01:30 to Jul 15 02:00, may have begun earlier, cut short
+    wettest 15 min: 68.0 mm from Jul 15 01:45 to Jul 15 02:00
+    wettest 60 min: 68.5 mm from Jul 15 01:30 to Jul 15 02:00
+    wettest 1440 min: 68.5 mm from Jul 15 01:30 to Jul 15 02:00

@@ -22,10 +22,15 @@
 # Station 3 restarts twice in dry weather. One tip outside the rollover margin, that's a gap.
 3 1721001600 65385
 3 1721002500 0
-# Its logger is then replaced by one that reads 65400.
+# Its count then sticks at 65400, and the return to 0 isn't rain.
 3 1721003400 65400
 3 1721004300 65400
-# Inside the margin, a restart can't be told from a rollover, and gives 68 mm. README.md warns of it.
 3 1721005200 0
+# Its logger is replaced by one that reads 65399, and that counts a tip.
+3 1721006100 65399
+3 1721007000 65399
+3 1721007900 65400
+# Inside the margin, a restart can't be told from a rollover, and gives 68 mm. README.md warns of it.
+3 1721008800 0
 # Station 1's clock is set back a year, and it goes on reporting heavy rain.
 1 1689442200 214
