@@ -94,3 +94,17 @@ cmp old same_file
 # Its own stations are added if the file lacks them. This is an empty network's save.
 printf 'RAINSAVE\1\0\0\0\4\0\0\0\0\0\0\0\201\232\107\140\5\235\275\327' > state
 ./ingest state < monsoon.txt | diff expected -
+
+# A link acts as its path, even if there's no file there yet, or no folder.
+mkdir disk
+ln -s disk/state to_disk
+printf '1 0 4000\n1 900 4040\n' | ./ingest to_disk > out
+[ -L to_disk ] && [ -f disk/state ] || fail "a link to a new file was replaced"
+
+mv disk away
+expect_failure "can't save" "echo 1 1800 4050 | ./ingest to_disk"
+[ "$(readlink to_disk)" = disk/state ] || fail "a link to a missing folder was replaced"
+
+mv away disk
+printf '1 2700 4062\n1 25200 4062\n' | ./ingest to_disk > out
+[ "$(grep STORM out | cut -d ' ' -f 3)" = 31.0 ] || fail "the storm wasn't one of 31 mm"
