@@ -108,3 +108,82 @@ expect_failure "can't save" "echo 1 1800 4050 | ./ingest to_disk"
 mv away disk
 printf '1 2700 4062\n1 25200 4062\n' | ./ingest to_disk > out
 [ "$(grep STORM out | cut -d ' ' -f 3)" = 31.0 ] || fail "the storm wasn't one of 31 mm"
+
+# Starts a run on the given state file, and returns once that has announced an alarm at station 3.
+start_run() {
+  ./ingest "$1" < pipe > alarms 2> run.err &
+  run=$!
+  exec 3> pipe 4< alarms
+  printf '3 0 4000\n3 900 4040\n' >&3
+  grep -q ALARM <&4 || fail "a run on $1 didn't start"
+}
+
+# Ends that run's input, and expects the given exit code.
+end_run() {
+  exec 3>&-
+  status=0
+  wait "$run" || status=$?
+  exec 4<&-
+  [ "$status" = "$1" ] || fail "exit code $status from a run: $(cat run.err)"
+}
+
+# Lays out every kind of link to site/disk/state, which isn't made.
+links='relative absolute chain deep/up folder/state folder/beside inner/back'
+make_site() {
+  rm -rf site
+  mkdir -p site/disk/inner site/deep site/other
+  ln -s disk/state site/relative
+  ln -s "$PWD/site/disk/state" site/absolute
+  ln -s deep/up site/chain
+  ln -s ../relative site/deep/up
+  ln -s disk site/folder
+  ln -s state site/disk/beside
+  ln -s disk/inner site/inner
+  ln -s ../state site/disk/inner/back
+}
+
+# Lists the site's files and links, with what each holds.
+describe_site() {
+  find site -type f -exec cksum {} + | sort
+  find site -type l | sort | while read -r link; do echo "$link -> $(readlink "$link")"; done
+}
+
+# Prints all that comes of a run on a path, when the state file is new, old, damaged or on no disk.
+outcome() {
+  make_site
+  case $2 in
+    old) cp old site/disk/state ;;
+    damaged) cp kept/short site/disk/state ;;
+    unmounted) rm -r site/disk ;;
+  esac
+  ./ingest "site/$1" < rest 2> /dev/null || echo "exit code $?"
+  describe_site
+}
+
+for file in new old damaged unmounted; do
+  outcome disk/state "$file" > by_path
+  for link in $links; do
+    outcome "$link" "$file" | diff by_path - || fail "$link isn't like its path, if that's $file"
+  done
+done
+
+# A run keeps to the file that it began with, whichever link on the way is pointed elsewhere.
+for link in $links; do
+  make_site
+  cp old site/other/state
+  start_run "site/$link"
+  ln -sfn other/state site/relative
+  ln -sfn other/state site/absolute
+  ln -sfn other site/folder
+  ln -sfn other site/inner
+  end_run 0
+  [ -f site/disk/state ] && cmp old site/other/state || fail "a run on $link changed files"
+done
+
+# Nor is a link replaced if it leads nowhere, or takes the file's place during the run.
+ln -s loop site/loop
+expect_no_readings "can't read" site/loop
+start_run site/new
+ln -s other/state site/new
+end_run 1
+[ -L site/loop ] && [ -L site/new ] && cmp old site/other/state || fail 'a link was replaced'
