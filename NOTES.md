@@ -121,5 +121,8 @@ The figures are for the settings of hosts/c/ingest.c, unless they say otherwise.
   the end of its input without cutting storms short. A restored station keeps its saved settings. If the
   file is unreadable or refused, or the input, the output or the save fails, it exits with 1 and leaves
   the file as it was. A run that's killed leaves a whole file, old or new.
-- The new state file keeps the old one's permissions, and a link to it is followed. Once it's in place, a
-  failure to sync its folder is only a warning, since the old file is gone. A second argument is refused.
+- The new state file keeps the old one's permissions. Once it's in place, a failure to sync its folder is
+  only a warning, since the old file is gone. A second argument is refused.
+- A symbolic link acts as the path that it leads to when the run begins, whether or not that file exists. If
+  the file's folder doesn't, the run takes no readings and exits with 1. A link is never replaced, so the
+  save fails if one takes the file's place during the run.

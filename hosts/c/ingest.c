@@ -18,6 +18,7 @@
 #include "raingauge.h"
 
 enum { MINUTE = 60, HOUR = 3600, MM = 1000, STATIONS = 3 };
+enum { MOST_LINKS = 40 };  // As many as Linux follows before it gives up on a loop.
 
 static int64_t quarter_hour_alarms[] = {15 * MM};
 static int64_t hour_alarms[] = {30 * MM, 50 * MM};
@@ -146,6 +147,40 @@ static bool complain(const char *action, const char *path) {
   return false;
 }
 
+// Writes FOLDER/NAME, or just the name if that begins at the root. Returns false if it doesn't fit.
+static bool join(char path[PATH_MAX], const char *folder, const char *name) {
+  int size = name[0] == '/' ? snprintf(path, PATH_MAX, "%s", name)
+                            : snprintf(path, PATH_MAX, "%s/%s", folder, name);
+  if (size >= PATH_MAX) errno = ENAMETOOLONG;
+  return size < PATH_MAX;
+}
+
+// Finds a path with no links in it for the file that `given` leads to. Unlike realpath, it only needs
+// that file's folder to exist.
+static bool follow_links(const char *given, char path[PATH_MAX]) {
+  char next[PATH_MAX], folder[PATH_MAX], target[PATH_MAX];
+  if (!join(next, ".", given)) return false;
+
+  for (int links = 0; links <= MOST_LINKS; links++) {
+    char *slash = strrchr(next, '/');
+    *slash = '\0';
+    if (realpath(slash == next ? "/" : next, folder) == NULL) return false;
+    if (!join(path, folder, slash + 1)) return false;
+
+    ssize_t size = readlink(path, target, sizeof target - 1);
+    if (size < 0) return errno == EINVAL || errno == ENOENT;
+    target[size] = '\0';
+    if (!join(next, folder, target)) return false;
+  }
+  errno = ELOOP;
+  return false;
+}
+
+// Without its folder, as when a disk isn't mounted, a state file could never be saved.
+static bool find_state(const char *given, char path[PATH_MAX]) {
+  return follow_links(given, path) || complain(errno == ENOENT ? "save" : "read", given);
+}
+
 static bool restore_bytes(raingauge_Network *network, const char *path, raingauge_Bytes save) {
   raingauge_U64ListOrBadSave ids = raingauge_Network_restore(network, save);
   if (ids.kind == raingauge_U64ListOrBadSave_ok) {
@@ -205,8 +240,13 @@ static bool write_whole(int file, mode_t mode, raingauge_U8List save) {
 
 // Writes a new file beside the old one and renames it, so that the path always has a whole save.
 static bool save_state(const raingauge_Network *network, const char *path) {
-  char target[PATH_MAX], temporary[PATH_MAX + sizeof ".XXXXXX"];
-  if (realpath(path, target) != NULL) path = target;  // A link is followed, and not replaced.
+  struct stat status;
+  if (lstat(path, &status) == 0 && S_ISLNK(status.st_mode)) {
+    fprintf(stderr, "can't save %s: a link has taken its place\n", path);
+    return false;
+  }
+
+  char temporary[PATH_MAX + sizeof ".XXXXXX"];
   snprintf(temporary, sizeof temporary, "%s.XXXXXX", path);
   int file = mkstemp(temporary);
   if (file < 0) return complain("save", path);
@@ -251,7 +291,11 @@ int main(int argc, char **argv) {
     return 1;
   }
 
-  const char *state_path = argc == 2 ? argv[1] : NULL;
+  // Links are followed just once, so that the file that's saved is the one that was read.
+  char found[PATH_MAX];
+  if (argc == 2 && !find_state(argv[1], found)) return 1;
+
+  const char *state_path = argc == 2 ? found : NULL;
   setvbuf(stdout, NULL, _IOLBF, 0);  // An alarm mustn't wait in a pipe's buffer.
 
   raingauge_Network network;
