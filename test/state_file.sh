@@ -187,3 +187,19 @@ start_run site/new
 ln -s other/state site/new
 end_run 1
 [ -L site/loop ] && [ -L site/new ] && cmp old site/other/state || fail 'a link was replaced'
+
+# While one run has a file, even a new one, no other does. Other files are free.
+make_site
+start_run site/disk/state
+for state in site/disk/state site/relative; do expect_no_readings 'another run' "$state"; done
+./ingest site/disk/second < monsoon.txt | diff expected -
+end_run 0
+echo 3 900 4040 | ./ingest site/disk/state > out
+[ ! -s out ] || fail 'a repeated report was announced again'
+
+# A killed run doesn't block the next, and that leaves nothing else behind.
+start_run site/disk/third
+kill -9 "$run"
+end_run 137
+./ingest site/disk/third < monsoon.txt | diff expected -
+[ "$(echo $(ls -A site/disk))" = 'beside inner second state third' ] || fail 'a file was left'
