@@ -203,3 +203,25 @@ kill -9 "$run"
 end_run 137
 ./ingest site/disk/third < monsoon.txt | diff expected -
 [ "$(echo $(ls -A site/disk))" = 'beside inner second state third' ] || fail 'a file was left'
+
+# Gives a station 60 readings, each in a run of its own, and tries again whenever one is turned away.
+feed() {
+  for quarter in $(seq 0 59); do
+    tries=0
+    until echo "$1 $((900 * quarter)) $((4000 + quarter))" | ./ingest "$2" 2> "feed$1.err"; do
+      grep -q 'another run' "feed$1.err" && [ $((tries += 1)) -lt 10000 ] || fail "$(cat "feed$1.err")"
+    done
+  done
+}
+
+# However runs overlap, by whatever names, one that exits with 0 has its reading kept. A lost one
+# would be printed as a gap, or leave its storm short.
+make_site
+feed 1 site/disk/state > fed1 & feeders=$!
+feed 2 site/chain > fed2 & feeders="$feeders $!"
+feed 3 site/inner/back > fed3 & feeders="$feeders $!"
+status=0
+for feeder in $feeders; do wait "$feeder" || status=$?; done
+[ "$status" = 0 ] && [ -z "$(cat fed1 fed2 fed3)" ] || fail "runs overlapped: $(cat fed1 fed2 fed3)"
+for station in 1 2 3; do echo "$station 86400 4059"; done | ./ingest site/disk/state > out
+[ "$(grep -c 'STORM: 29.5 mm' out)" = 3 ] || fail 'rain was lost between runs'
