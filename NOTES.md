@@ -123,6 +123,9 @@ The figures are for the settings of hosts/c/ingest.c, unless they say otherwise.
   the file as it was. A run that's killed leaves a whole file, old or new.
 - The new state file keeps the old one's permissions. Once it's in place, a failure to sync its folder is
   only a warning, since the old file is gone. A second argument is refused.
+- While one run has a state file, even one that doesn't exist yet, another that's given it or a symbolic link
+  to it says why, takes no readings and exits with 1. So does one that can't make `STATE_FILE.lock` beside it.
+  A killed run doesn't block the next. If that lock is removed or moved during a run, the save fails.
 - A symbolic link acts as the path that it leads to when the run begins, whether or not that file exists. If
   the file's folder doesn't, the run takes no readings and exits with 1. A link is never replaced, so the
   save fails if one takes the file's place during the run.

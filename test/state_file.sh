@@ -115,14 +115,14 @@ start_run() {
   run=$!
   exec 3> pipe 4< alarms
   printf '3 0 4000\n3 900 4040\n' >&3
-  grep -q ALARM <&4 || fail "a run on $1 didn't start"
+  timeout 60 grep -q ALARM <&4 || fail "a run on $1 didn't start"
 }
 
 # Ends that run's input, and expects the given exit code.
 end_run() {
   exec 3>&-
   status=0
-  wait "$run" || status=$?
+  wait "$run" 2> /dev/null || status=$?
   exec 4<&-
   [ "$status" = "$1" ] || fail "exit code $status from a run: $(cat run.err)"
 }
@@ -204,12 +204,13 @@ end_run 137
 ./ingest site/disk/third < monsoon.txt | diff expected -
 [ "$(echo $(ls -A site/disk))" = 'beside inner second state third' ] || fail 'a file was left'
 
-# Gives a station 60 readings, each in a run of its own, and tries again whenever one is turned away.
+# Gives a station 60 readings, each in its own run, and tries again whenever one is turned away.
 feed() {
   for quarter in $(seq 0 59); do
     tries=0
     until echo "$1 $((900 * quarter)) $((4000 + quarter))" | ./ingest "$2" 2> "feed$1.err"; do
-      grep -q 'another run' "feed$1.err" && [ $((tries += 1)) -lt 10000 ] || fail "$(cat "feed$1.err")"
+      grep -q 'another run has it' "feed$1.err" || fail "$(cat "feed$1.err")"
+      [ $((tries += 1)) -lt 10000 ] || fail "$2 was never free"
     done
   done
 }
@@ -225,3 +226,18 @@ for feeder in $feeders; do wait "$feeder" || status=$?; done
 [ "$status" = 0 ] && [ -z "$(cat fed1 fed2 fed3)" ] || fail "runs overlapped: $(cat fed1 fed2 fed3)"
 for station in 1 2 3; do echo "$station 86400 4059"; done | ./ingest site/disk/state > out
 [ "$(grep -c 'STORM: 29.5 mm' out)" = 3 ] || fail 'rain was lost between runs'
+
+# A run whose lock is deleted doesn't save over what another has done since.
+make_site
+start_run site/disk/state
+rm site/disk/state.lock
+echo 1 87300 4060 | ./ingest site/disk/state
+cp site/disk/state newer
+end_run 1
+cmp newer site/disk/state
+
+# The lock doesn't pass for a closed input, or remove a file that only has its name.
+expect_failure "can't read" './ingest kept/state <&-'
+cp old site/disk/state.lock
+./ingest site/disk/state < /dev/null
+cmp old site/disk/state.lock

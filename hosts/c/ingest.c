@@ -11,6 +11,7 @@
 #include <stdio.h>
 #include <stdlib.h>
 #include <string.h>
+#include <sys/file.h>
 #include <sys/stat.h>
 #include <time.h>
 #include <unistd.h>
@@ -155,8 +156,8 @@ static bool join(char path[PATH_MAX], const char *folder, const char *name) {
   return size < PATH_MAX;
 }
 
-// Finds a path with no links in it for the file that `given` leads to. Unlike realpath, it only needs
-// that file's folder to exist.
+// Finds a path with no links in it for the file that `given` leads to. Unlike realpath, it only
+// needs that file's folder to exist.
 static bool follow_links(const char *given, char path[PATH_MAX]) {
   char next[PATH_MAX], folder[PATH_MAX], target[PATH_MAX];
   if (!join(next, ".", given)) return false;
@@ -179,6 +180,51 @@ static bool follow_links(const char *given, char path[PATH_MAX]) {
 // Without its folder, as when a disk isn't mounted, a state file could never be saved.
 static bool find_state(const char *given, char path[PATH_MAX]) {
   return follow_links(given, path) || complain(errno == ENOENT ? "save" : "read", given);
+}
+
+// The state file may not exist, and each save replaces it, so a run locks an empty file beside it.
+// The system lets go of that lock however the run ends.
+static struct { char path[PATH_MAX + sizeof ".lock"]; struct stat status; } lock;
+
+// A lock only keeps other runs out while its file is the one that they would open.
+static bool is_lock_in_place(void) {
+  struct stat status;
+  return lstat(lock.path, &status) == 0 && status.st_dev == lock.status.st_dev &&
+         status.st_ino == lock.status.st_ino;
+}
+
+// This has to come while the lock is still held. A file that isn't empty wasn't made for a lock.
+static void remove_lock(void) {
+  if (lock.status.st_size == 0 && is_lock_in_place()) unlink(lock.path);
+}
+
+static int open_lock(void) {
+  // NFS only locks a file that's open for writing, but another user's killed run may have left it.
+  int flags = O_CREAT | O_NOFOLLOW, opened = open(lock.path, O_RDWR | flags, 0666);
+  if (opened < 0 && errno == EACCES) opened = open(lock.path, O_RDONLY | flags, 0666);
+  if (opened < 0) return -1;
+
+  // If a standard stream is closed, this file mustn't stand in for it and swallow the alarms.
+  int file = fcntl(opened, F_DUPFD, STDERR_FILENO + 1);
+  close(opened);
+  return file;
+}
+
+// Keeps other runs off the state file until this one exits.
+static bool lock_state(const char *path) {
+  snprintf(lock.path, sizeof lock.path, "%s.lock", path);
+  for (;;) {
+    int file = open_lock();
+    if (file < 0 || fstat(file, &lock.status) != 0) return complain("open", lock.path);
+    if (flock(file, LOCK_EX | LOCK_NB) != 0) {
+      if (errno != EWOULDBLOCK) return complain("lock", lock.path);
+      fprintf(stderr, "can't use %s: another run has it\n", path);
+      return false;
+    }
+    if (is_lock_in_place()) return atexit(remove_lock) == 0;
+
+    close(file);  // A run that was ending has just removed this one.
+  }
 }
 
 static bool restore_bytes(raingauge_Network *network, const char *path, raingauge_Bytes save) {
@@ -240,6 +286,11 @@ static bool write_whole(int file, mode_t mode, raingauge_U8List save) {
 
 // Writes a new file beside the old one and renames it, so that the path always has a whole save.
 static bool save_state(const raingauge_Network *network, const char *path) {
+  if (!is_lock_in_place()) {
+    fprintf(stderr, "can't save %s: its lock is gone, so another run may have it\n", path);
+    return false;
+  }
+
   struct stat status;
   if (lstat(path, &status) == 0 && S_ISLNK(status.st_mode)) {
     fprintf(stderr, "can't save %s: a link has taken its place\n", path);
@@ -304,7 +355,7 @@ int main(int argc, char **argv) {
     // A closed pipe or a file that's too large is then a failed write, and not a kill.
     signal(SIGPIPE, SIG_IGN);
     signal(SIGXFSZ, SIG_IGN);
-    if (!restore_state(&network, state_path)) return 1;
+    if (!lock_state(state_path) || !restore_state(&network, state_path)) return 1;
   }
 
   for (uint64_t id = 1; id <= STATIONS; id++) {
