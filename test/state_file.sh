@@ -2,9 +2,10 @@
 # Runs hosts/c/ingest.c with a state file. It runs in the package's folder.
 set -eu
 
-# test/hosts.sh runs at the same time, so this has a build of its own.
-work=dist/state_file
-rm -rf "$work"
+# test/hosts.sh runs at the same time, so this has a build of its own. That's outside the package,
+# where `stet test` would refuse the links to folders that it makes.
+work=$(mktemp -d)
+trap 'rm -rf "$work"' EXIT
 stet build --lib c raingauge.stet -o "$work/c"
 cc -O2 -Wall -Wextra -Werror -iquote "$work/c" hosts/c/ingest.c "$work/c/libraingauge.a" -pthread \
   -o "$work/ingest"
