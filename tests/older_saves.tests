@@ -51,10 +51,10 @@ fn unbroken_network() -> Network {
   network
 }
 
-fn restored_network() -> Network {
+fn restored_network(hex: Str = older_save, ids: [u64] = [1, 2]) -> Network {
   var network = Network.new()
-  save = codec.from_hex(older_save.replace("\n", "")) else panic("it's hex")
-  expect network.restore(save) == [1, 2]
+  save = codec.from_hex(hex.replace("\n", "")) else panic("it's hex")
+  expect network.restore(save) == ids
   if each(false, true) { after_restart(network) } else { network }
 }
 
@@ -89,6 +89,62 @@ test "a period that had no thresholds lacks only the storms that closed before a
 
   // The save doesn't have the 60 mm for this period. See NOTES.md.
   expect network.set_thresholds(1, 2, [20_000, 20_001]) == [20_000]
+}
+
+// A station of hosts/c/ingest.c, but with no thresholds for 24 hours, after 0:00 4000, 3:00 4120
+// and 10:00 4120. The second was saved once thresholds could be changed. Keep these bytes as they
+// are.
+const older_closed_storm = """
+  5241494e5341564501000000c700000000000000819a476201838f4207b26ef98764099715ba3cc29832a1a9a1f8bbe
+  000e082ca13b81500828f42d8c619181019302a0087bd0329100356735f156b72a769e90a189619d00719b0041a0000
+  01183c19f401828f42d8c619181019a08c84fc0c8e0e97176fc1197062a303843eebb2c5b500e901983a19840300e90
+  2307550c319100e01401a805101e0196054817df3a2050b04aa651c9cf7cbcdde60e01960ea0083843eebb2c5b500e9
+  01983a19840360e01960ea0083843eebb2c5b500e902307550c319100ed844db8e
+  """
+
+const later_closed_storm = """
+  5241494e5341564501000000f500000000000000819a476201838f4207b26ef98764099715ba3cc29832a1a9a1f8bbe
+  000e082ca13b81500828f42d8c619181019302a0087bd0329100356735f156b72a769e90a189619d00719b0041a0000
+  01183c19f401828f42d8c619181019a08c84fc0c8e0e97176fc1197062a303843eebb2c5b500e901983a19840300e90
+  2307550c319100e01401a805101e0196054817df3a3050b04aa651c9cf7cbcdde60e01960ea0083843eebb2c5b500e9
+  01983a19840360e01960ea0083843eebb2c5b500e902307550c319100ea103241ff461f7cb19302a001960ea83241ff
+  461f7cb19302a001960ea001960ea83843eebb2c5b501401a80510106e813f5
+  """
+
+test "a period that may lack rain gets no thresholds until a whole length after an older save" {
+  var network = restored_network(older_closed_storm, [1])
+  before = network.save()
+  expect network.set_thresholds(1, 2, [100_000, 50_000]) fails _
+  expect network.set_thresholds(1, 2, [0]) fails :threshold(0)
+  expect network.set_thresholds(1, 2, []).is_empty() and network.save() == before
+  expect network.set_thresholds(1, 1, [20_000]).is_empty()
+
+  _ = network.report(13 * 60, 4220)
+  network = after_restart(network)
+  _ = network.report(33 * 60 + 45, 4220)
+  expect network.set_thresholds(1, 2, [100_000, 50_000]) fails _
+
+  _ = network.report(34 * 60, 4220)
+  expect network.set_thresholds(1, 2, [100_000, 50_000]) == [50_000]
+}
+
+test "a save from once thresholds could be changed is trusted" {
+  var network = restored_network(later_closed_storm, [1])
+  if each(false, true) {
+    network = Network.new()
+    network.add_station(1, monsoon_settings)
+    _ = network.set_thresholds(1, 2, [])
+    for (minute, counter) in [(0, 4000), (180, 4120), (600, 4120)] {
+      _ = network.report(minute, counter)
+    }
+
+    network = after_restart(network)
+  }
+
+  expect network.set_thresholds(1, 2, [100_000, 50_000]) == [50_000]
+  expect network.report(13 * 60, 4220).crossings is [alarm]
+    and (alarm.length, alarm.threshold) == (86_400, 100_000)
+    and (alarm.rain.micrometers, alarm.rain.start) == (110_000, 0)
 }
 
 // The types that the first version saved.
