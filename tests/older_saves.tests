@@ -206,3 +206,52 @@ test "after a save of the first version, a late reading counts if it's newer tha
   expect network.report(minute, 4161).verdict == :late
   expect network.report(660, 4170).interval?.is_outage == is_outage
 }
+
+// Returns the next reading of showers and long dry spells, with some reports lost.
+fn next_sample(edit rng: random.Rng, last: Sample) -> Sample {
+  quarters = [1, 1, 1, 4, 12, 24][rng.below(6)]
+  Sample { time: last.time + 900 * quarters, counter: last.counter + rng.below(2) * rng.below(40) }
+}
+
+test "a change at an older save's station goes by all the rain, or waits until it can" (seed: u64) {
+  var rng = random.new(seed)
+  periods = List.filled_by(4, _ => Period {
+    length: [3600, 21_600, 21_601, 22_500, 43_200, Int.max_value()][rng.below(6)],
+    counts_outages: rng.below(2) == 0,
+    thresholds: List.filled(rng.below(2), 20_000),
+  })
+
+  var unbroken = Station.new(Settings { ..monsoon_settings, periods })
+  var older_alarms = Alarms.new(periods.filter(period => period.thresholds.size > 0))
+  var sample = Sample { time: 0, counter: 4000 }
+  for _ in 0..rng.below(12) {
+    sample = next_sample(edit rng, sample)
+    if unbroken.push(sample).interval is some(interval) { _ = older_alarms.add(interval) }
+  }
+
+  saved_at = unbroken.counter.last?.time
+  var network = from_first_version(unbroken, older_alarms)
+  for step in 0..20 {
+    if rng.below(4) == 0 { network = after_restart(network) }
+    if step > 0 {
+      sample = next_sample(edit rng, sample)
+      expect network.report(sample.time / 60, sample.counter) == unbroken.push(sample)
+    }
+
+    position = rng.below(periods.size)
+    period = periods[position]
+    list = List.filled_by(rng.below(4), _ => 500 * (1 + rng.below(100)))
+    may_lack_rain = period.thresholds.is_empty()
+      and period.length > monsoon_settings.dry_spell
+      and saved_at is some(time)
+      and sample.time - time < period.length
+
+    reached = network.set_thresholds(1, position, list) catch _ {
+      expect may_lack_rain and not list.is_empty()
+      continue
+    }
+
+    expect reached == unbroken.set_thresholds(position, list)
+    expect list.is_empty() or not may_lack_rain
+  }
+}
