@@ -4,11 +4,6 @@
 - **May a save of version 1 go on missing a clock that's set back to before it?** It doesn't say when a
   reading was last held or fell, so a late reading with a higher count can't be told from a repeat. Rule 2
   was put first: any that's dated no later than that save's newest reading is disregarded.
-- **Is it enough that an older save's period with no thresholds starts from its open storm's rain?** A save
-  from before thresholds could be changed kept no closed storm's rain for such a period. So if it's longer
-  than the dry spell, and is given thresholds while that rain is still inside it, it counts too little, and
-  an alarm can be late or missed. That's the one exception to rule 6, and it's over a period's length after
-  the save. The ticket has no refusal for it, so the change is accepted.
 
 ## Rules that must always hold
 1. Every accepted tip counts in exactly one storm, however many restarts of the daemon that storm spans.
@@ -32,6 +27,7 @@
     Forged ones may give wrong rain, but never a crash, a hang or memory out of proportion to their size.
 11. Changing thresholds closes no storm, and changes nothing in any storm's summary.
 12. A refused change of thresholds changes nothing, and no change disturbs another station.
+13. A change of thresholds that's accepted goes by all the rain that its period may count.
 
 ## Other rules
 The figures are for the settings of hosts/c/ingest.c, unless they say otherwise.
@@ -93,7 +89,11 @@ The figures are for the settings of hosts/c/ingest.c, unless they say otherwise.
   that is, in the list's order and with its repeats. They aren't announced until the rain has dropped below
   them and risen again. That rain is all that the period may count, even if it had no thresholds.
 - A change is refused for an unknown station, then for a position that has no period, as a negative one
-  hasn't, and then for the first threshold that's out of range, whose index it gives.
+  hasn't, then for the first threshold that's out of range, whose index it gives, and then for missing rain.
+- If a save from before thresholds could be changed has a period with none that's longer than the dry spell,
+  that period is refused any until the station's last good reading is at least its length after the one in
+  the save. That outlasts later saves. An empty list is accepted, and a station that had never reported isn't
+  refused. A save by any later build is trusted, even if that build had restored such a save.
 - Tips since a restart count toward short periods, as long as no report was missed.
 - Only a reading closes a storm, and never the clock, so a dead station's storm stays open until the
   station reports or is removed.

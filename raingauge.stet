@@ -107,6 +107,10 @@ export fn Network.set_thresholds(edit self, id: u64, position: Int, thresholds: 
       fails BadThresholds.unknown_period
     } else if thresholds.find_where(depth => depth <= 0) is some(first) {
       fails BadThresholds.threshold(index) and index == first
+    } else if thresholds.size > 0
+        and before.counter.last is some(last)
+        and last.time < (before.waits_until(position) else 0) {
+      fails BadThresholds.missing_rain
     } else {
       succeeds
     }
@@ -254,7 +258,8 @@ export fn Network.save_station(self, id: u64) -> List<u8> fails UnknownStation {
 
 // Adds a save's stations, each just as it was, and returns their numbers in ascending order. It
 // announces nothing and closes nothing, and a failure changes nothing. In a save from before
-// `set_thresholds`, a period with no thresholds has only the open storm's rain.
+// `set_thresholds`, a long period with no thresholds can't be given any at first: see
+// `missing_rain`.
 export fn Network.restore(edit self, save: [u8]) -> List<u64> fails BadSave {
   // These hold for any bytes, even forged ones.
   claim terminates

@@ -32,6 +32,10 @@ pub type BadThresholds =
   | unknown_period
   // The index of the first threshold that's out of range.
   | threshold(Size)
+  // The station came from a save from before `set_thresholds`, in which this period had no
+  // thresholds and was longer than the dry spell, so it may lack a closed storm's rain. It can be
+  // given some once the last good reading is at least its length after the one in that save.
+  | missing_rain
 
 // All that one reading brought.
 pub data Update {
@@ -44,10 +48,15 @@ pub data Update {
   closed: Storm? = none,
 }
 
+// A save from before thresholds could be changed: the time of its last good reading, and whether it
+// may have left out some of each period's rain.
+pub data OlderSave { time: Time, lacks_rain: List<Bool> }
+
 pub type Station {
   pub readonly counter: Counter,
   pub readonly cutter: Cutter,
   pub readonly alarms: Alarms,
+  pub readonly older_save: OlderSave? = none,
 }
   // A restore tests these, and the claims on the types inside, so even a forged station meets them.
   claim @cutter.is_at(@counter.time())
@@ -72,6 +81,13 @@ spec fn Station.period_reflects(self, position: Int, history: [Interval]) -> Boo
 
 // This is true of every station in a network, but not of each one in an older save.
 pub spec fn Station.follows_every_period(self) -> Bool { @alarms.periods() == @cutter.periods }
+
+// The time that the last good reading has to reach before a period can be given thresholds.
+pub spec fn Station.waits_until(self, position: Int) -> Int? {
+  older = try @older_save
+  period = try @cutter.periods.get(position)
+  if older.lacks_rain.get(position) == true { older.time + period.length } else { none }
+}
 
 pub fn Station.new(settings: Settings) -> Station fails BadStation {
   if settings.gauge.problem() is some(field) { fail :gauge(field) }
@@ -100,18 +116,36 @@ pub fn Station.set_thresholds(edit self, position: Int, thresholds: [Int]) -> Li
   // The two only disagree in an older save, before `bring_up_to_date`.
   if not (@alarms.has_period(position) and position < @cutter.periods.size) { fail :unknown_period }
   if thresholds.find_where(depth => depth < 1) is some(index) { fail :threshold(index) }
+  if not thresholds.is_empty() and @may_lack_rain(position) { fail :missing_rain }
 
   @cutter.set_thresholds(position, thresholds)
   @alarms.set_thresholds(position, thresholds)
 }
 
-// Fills in what an earlier build didn't save. The oldest saves have no alarms for a period with no
-// thresholds, so it starts from the open storm's rain.
+// Whether rain that an older save left out could still be inside a period.
+fn Station.may_lack_rain(self, position: Int) -> Bool {
+  proved require 0 <= position < @cutter.periods.size
+
+  @older_save is some(older)
+    and older.lacks_rain.get(position) == true
+    and @counter.last is some(last)
+    and last.time - older.time < @cutter.periods[position].length
+}
+
+// Fills in what an earlier build didn't save.
 pub fn Station.bring_up_to_date(edit self, is_first_version: Bool) {
   claim carries_on(old self, self, is_first_version)
 
   if is_first_version { @counter.assume_break() }
-  if not @alarms.follows(@cutter.periods) { @alarms.fill_in(@cutter.windows()) }
+  if @alarms.follows(@cutter.periods) { return }
+
+  // An older save has no alarms for a period with no thresholds, so it starts from the open storm's
+  // rain. That's all of it, unless the period can reach back past a dry spell.
+  @alarms.fill_in(@cutter.windows())
+  lacks_rain = @cutter.periods.map(
+    period => period.thresholds.is_empty() and period.length > @cutter.dry_spell
+  )
+  @older_save = @counter.last.map(last => OlderSave { time: last.time, lacks_rain })
 }
 
 // The ranges that the header gives, written out again so that they don't come from the checks.
@@ -136,6 +170,7 @@ pub spec fn is_allowed(settings: Settings) -> Bool {
 pub spec fn starts_afresh(station: Station, settings: Settings) -> Bool {
   station.counter.gauge == settings.gauge
     and station.counter.last is none
+    and station.older_save is none
     and station.cutter.dry_spell == settings.dry_spell
     and station.cutter.periods == settings.periods
     and station.cutter.dry_seconds == 0
@@ -228,6 +263,7 @@ pub spec fn raises_alarms(before: Station, after: Station, update: Update) -> Bo
     update.crossings.is_empty() and identical(after.alarms, before.alarms)
   })
     and after.alarms.periods() == before.alarms.periods()
+    and after.older_save == before.older_save
     and (every position: Int, history: [Interval] {
       if before.period_reflects(position, history) and update.interval is some(interval) {
         after.period_reflects(position, history + [interval])
@@ -276,6 +312,7 @@ pub spec fn swaps_thresholds(
   reached: [Int],
 ) -> Bool {
   identical(after.counter, before.counter)
+    and after.older_save == before.older_save
     and has_new_thresholds(before.cutter.periods, position, thresholds, after.cutter.periods)
     and has_new_thresholds(before.alarms.periods(), position, thresholds, after.alarms.periods())
     and (every at: Int, history: [Interval] {
@@ -328,11 +365,30 @@ pub spec fn carries_on(saved: Station, restored: Station, is_first_version: Bool
       restored.counter == saved.counter
     })
     and restored.cutter == saved.cutter
+    and (if saved.follows_every_period() {
+      restored.older_save == saved.older_save
+    } else {
+      waits_for_rain(restored)
+    })
     and if saved.alarms.periods() == with_alarms(saved.cutter.periods) {
       every history: [Interval] {
         if saved.alarms_reflect(history) { restored.alarms_reflect(history) }
       }
     }
+}
+
+// Just the periods that have no thresholds and are longer than the dry spell have to wait, each for
+// its own length from the last good reading, if there has been one.
+spec fn waits_for_rain(restored: Station) -> Bool {
+  every position, period in restored.cutter.periods {
+    if restored.counter.last is some(last)
+        and period.thresholds.size == 0
+        and period.length > restored.cutter.dry_spell {
+      restored.waits_until(position) == last.time + period.length
+    } else {
+      restored.waits_until(position) is none
+    }
+  }
 }
 
 // A restored station equals the saved one, so the rules above go on from the same histories.

@@ -83,12 +83,13 @@ test "an older save's periods keep their positions, and have their rain when giv
     == [(1800, 20_001), (43_200, 80_001)]
 }
 
-test "a period that had no thresholds lacks only the storms that closed before an older save" {
+test "a period that had no thresholds waits for the storms that closed before an older save" {
   var network = restored_network()
   expect network.report(990, 4160).closed?.micrometers == 20_000
 
-  // The save doesn't have the 60 mm for this period. See NOTES.md.
-  expect network.set_thresholds(1, 2, [20_000, 20_001]) == [20_000]
+  // The save doesn't have the 60 mm for this period. Station 2 has had no rain to lose.
+  expect network.set_thresholds(1, 2, [20_000, 20_001]) fails :missing_rain
+  expect network.set_thresholds(2, 2, [20_000]).is_empty()
 }
 
 // A station of hosts/c/ingest.c, but with no thresholds for 24 hours, after 0:00 4000, 3:00 4120
@@ -114,7 +115,7 @@ const later_closed_storm = """
 test "a period that may lack rain gets no thresholds until a whole length after an older save" {
   var network = restored_network(older_closed_storm, [1])
   before = network.save()
-  expect network.set_thresholds(1, 2, [100_000, 50_000]) fails _
+  expect network.set_thresholds(1, 2, [100_000, 50_000]) fails :missing_rain
   expect network.set_thresholds(1, 2, [0]) fails :threshold(0)
   expect network.set_thresholds(1, 2, []).is_empty() and network.save() == before
   expect network.set_thresholds(1, 1, [20_000]).is_empty()
@@ -122,7 +123,7 @@ test "a period that may lack rain gets no thresholds until a whole length after 
   _ = network.report(13 * 60, 4220)
   network = after_restart(network)
   _ = network.report(33 * 60 + 45, 4220)
-  expect network.set_thresholds(1, 2, [100_000, 50_000]) fails _
+  expect network.set_thresholds(1, 2, [100_000, 50_000]) fails :missing_rain
 
   _ = network.report(34 * 60, 4220)
   expect network.set_thresholds(1, 2, [100_000, 50_000]) == [50_000]
@@ -246,7 +247,7 @@ test "a change at an older save's station goes by all the rain, or waits until i
       and saved_at is some(time)
       and sample.time - time < period.length
 
-    reached = network.set_thresholds(1, position, list) catch _ {
+    reached = network.set_thresholds(1, position, list) catch :missing_rain {
       expect may_lack_rain and not list.is_empty()
       continue
     }
