@@ -124,3 +124,36 @@ test "a save of the first version still restores" {
   expect network.restore(save) == [1]
   expect network.save() == eventful_network().save()
 }
+
+// Station 1 came from an older save at 10:00 4120, and has no thresholds for 24 hours. It then
+// jumped to 3992 and stayed there until 11:00, and a late reading showed 4000. Keep these bytes as
+// they are.
+const second_version = """
+  5241494e5341564502000000ed00000000000000819a4762018453118f4207b26ef982ebbad8c64300000119a08c8a6
+  4099715ba3c7e5fc29832a1a9a1f8bb44c755eee000e0828f42d8c619181019a08ce00087bd0329100356735f156b72
+  a769e90a189619d00719b0041a000001183c19f401828f42d8c619980f19b09a19a89319a00f84fc0c8e0e97176fc11
+  90807a303843eebb2c5b500e901983a19840300e902307550c319100e01401a805101e0196054817df3a3050b04aa65
+  1c9cf7cbcdde60e01960ea0083843eebb2c5b500e901983a19840360e01960ea0083843eebb2c5b500e902307550c31
+  9100e60e0000083843eebb2c5b501401a805101f8092b31
+  """
+
+fn second_version_save() -> List<u8> {
+  codec.from_hex(second_version.replace("\n", "")) else panic("it's hex")
+}
+
+test "a save of the second version still restores, with all that it remembers" {
+  var network = Network.new()
+  expect network.restore(second_version_save()) == [1]
+  expect network.set_thresholds(1, 2, [1]) fails :missing_rain
+
+  (counter, tips, is_outage) = each((3999, 7, false), (4000, 8, true), (4122, 2, true))
+  expect network.push(Reading { station: 1, time: 40_500, counter }, 40_500).interval
+      is some(interval)
+    and (interval.tips, interval.is_outage) == (tips, is_outage)
+}
+
+test "forged bytes in what the second version added do no harm either" (seed: u64) {
+  var rng = random.new(seed), forged = copy unwrap(second_version_save())
+  for _ in 0..1 + rng.below(3) { forged[rng.below(forged.size)] = u8(rng.below(256)) }
+  _ = survives(forged)
+}
