@@ -67,10 +67,10 @@ The figures are for the settings of hosts/c/ingest.c, unless they say otherwise.
   bucket, 60 mm in an outage is given as a sure 8.8 mm, and exactly 51.2 mm as dry.
 - A count that no believable rain explains is held. If the next reading follows on from it with less
   rain than from the last good one, the counter jumped, and the leap is a gap and not rain.
-- After such a jump, take the first counted reading with a different count. If it follows on from the last
-  good reading before the jump, with fewer tips than it would otherwise count, only those are counted. Its
-  interval is a jump and an outage, however brief. A later jump by way of a held reading replaces the first,
-  even if it's also a return from it. A save of version 1 remembers no jump.
+- After a jump by way of a held reading, take the first counted reading with a different count. If it
+  follows on from the last good reading before the jump, with fewer tips than it would otherwise count, only
+  those are counted. Its interval is a jump and an outage, however brief. A later such jump replaces the
+  first, even if it's also a return from it. A save of version 1 remembers no jump.
 - Once three readings in a row have been held, nothing more is counted from the last good one, not even
   an intact copy of the third. Each newer reading is held until one follows on from the held one before
   it, and that's a jump. A reading that's repeated, ignored or refused neither adds to the row nor

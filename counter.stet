@@ -254,8 +254,8 @@ pub fn Counter.advance(edit self, sample: Sample) -> (Verdict, Interval?) {
 // to its newest may be a repeat.
 pub fn Counter.assume_break(edit self) { @last_break = (@suspect else @last)?.time }
 
-// Whether an interval took the counter up to a higher count than it began at, or past it. If a late
-// reading showed that count, some of the rain had fallen by then, and nobody knows when that was.
+// Whether an interval reached or passed a late reading's higher count. If so, some of its rain had
+// fallen by that reading, and nobody knows when that really was.
 fn reaches(interval: Interval, sample: Sample, count: Int) -> Bool {
   interval.change is :rolled_over or (interval.change is :advanced and sample.counter >= count)
 }
