@@ -30,6 +30,8 @@ data Span {
   has_restart: Bool = false,
   has_jump: Bool = false,
   ends_at_zero: Bool = false,
+  // Whether it's taken for a return from an earlier jump, and so has fewer tips than fell.
+  is_return: Bool = false,
   // The counts that were sent in between, and that no rain explains.
   wild_counts: List<Int> = [],
 }
@@ -60,6 +62,18 @@ fn jump_target(edit rng: random.Rng, span: Span, counter: Int, will_restart: Boo
     1 if span.wild_counts.is_empty() and span.counter > 10_000 and not will_restart => too_many
     else => far_count(edit rng, span, counter)
   }
+}
+
+// Returns the span as it has to be counted if it ends at `count`. A second jump can land near the
+// count from before the first, and then passes for a return to that.
+fn as_counted(span: Span, count: Int, earlier: [Span]) -> Span {
+  jump = earlier.last_where(past => past.has_jump or past.counter != span.counter) else return span
+  if not jump.has_jump or count == span.counter { return span }
+
+  tips = (count - jump.counter).floor_mod(65_536)
+  follows_on = (count >= jump.counter or jump.counter >= 65_536 - 200)
+    and tips <= (span.end - jump.start) / 60 * 20 + 1
+  if follows_on and tips < span.tips { Span { ..span, tips, is_return: true } } else { span }
 }
 
 // The counter either rolls over or restarts once, far from its top, and a jump is followed by a
@@ -104,7 +118,9 @@ fn make_world(seed: u64, has_wild_counts: Bool) -> World {
         world.readings.push(Reading { station: 1, time, counter: garbled })
       }
 
-      world.spans.push(Span { ..span, ends_at_zero: counter == 0 })
+      world.spans.push(
+        as_counted(Span { ..span, ends_at_zero: counter == 0 }, counter, world.spans)
+      )
       span = Span { start: time, end: time, counter }
     }
 
@@ -145,11 +161,11 @@ fn run_library(world: World) -> Answers {
   answers
 }
 
-fn Span.is_outage(self) -> Bool { @end - @start > 600 }
+fn Span.is_outage(self) -> Bool { @end - @start > 600 or @is_return }
 
 // A counter that stays at 0 through an outage looks just like one that restarted.
 fn Span.is_doubtful(self) -> Bool {
-  @has_restart or @has_jump or (@is_outage() and @tips == 0 and @ends_at_zero)
+  @has_restart or @has_jump or @is_return or (@is_outage() and @tips == 0 and @ends_at_zero)
 }
 
 // Returns the indexes of each storm's first span and of the one after its last.
@@ -222,7 +238,7 @@ fn expect_model_agrees(world: World) {
     interval = answers.intervals[at]
     expect interval.start == span.start and interval.end == span.end and interval.tips == span.tips
     expect interval.is_outage == span.is_outage() and interval.may_miss_rain() == span.is_doubtful()
-    expect (interval.change is :jumped) == span.has_jump
+    expect (interval.change is :jumped) == (span.has_jump or span.is_return)
   }
 
   expected = model_storms(world.spans)
@@ -272,6 +288,12 @@ test "the made-up weather has each kind of wild count" {
 
 test "the model agrees when the counter rolls over to exactly 0 before an outage" {
   expect_model_agrees(make_world(8_589_934_848, has_wild_counts: false))
+}
+
+test "the model agrees when a second jump lands near the count from before the first" {
+  world = make_world(each(42_949_672_960_002, 2_377_373_522_997_772_965), has_wild_counts: true)
+  expect world.spans.any(span => span.is_return)
+  expect_model_agrees(world)
 }
 
 test "nothing is reported that didn't fall, and nothing is missed without a mark" (seed: u64) {
