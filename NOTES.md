@@ -1,10 +1,5 @@
 # Notes
 
-## Open questions about the spec
-- **May a save of version 1 go on missing a clock that's set back to before it?** It doesn't say when a
-  reading was last held or fell, so a late reading with a higher count can't be told from a repeat. Rule 2
-  was put first: any that's dated no later than that save's newest reading is disregarded.
-
 ## Rules that must always hold
 1. Every accepted tip counts in exactly one storm, however many restarts of the daemon that storm spans.
 2. A repeated report adds nothing, and one that was counted or held changes nothing at all.
@@ -47,6 +42,8 @@ The figures are for the settings of hosts/c/ingest.c, unless they say otherwise.
   advance or a rollover that reaches or passes that count, the interval is an outage, however brief. A
   reading is disregarded if, when it arrives, it's dated no later than the latest one that was held, or was
   counted with a lower count than before. So one that's held afterward doesn't undo it.
+- A save of version 1 may miss a clock that's set back to before it. It doesn't say when a reading was last
+  held or fell, so its station disregards any late reading that's dated no later than its newest, for rule 2.
 - An outage that's marked as possibly missing rain can't be disputed, so a stale 0 gets past rule 4.
   0:00 0, 7:00 0, 7:00 120, 7:15 120 gives 60 mm in 15 minutes and three alarms. So does a stale count
   at the end of an outage with a restart in it.
