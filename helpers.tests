@@ -1,8 +1,10 @@
+// The settings and helpers that the test files share.
+
 import random
 import ./gauge { Gauge }
-import ./raingauge { Network }
-import ./station { Settings }
-import ./window { Period }
+import ./raingauge { Network, Reading }
+import ./station { Settings, Update }
+import ./window { Period, Stretch }
 
 // A 16-bit counter on a 0.2 mm bucket, which reports at least every ten minutes.
 pub const usual_gauge = Gauge {
@@ -37,11 +39,61 @@ pub const monsoon_settings = Settings {
   ],
 }
 
+pub fn network_of(ids: [u64], settings: Settings = monsoon_settings) -> Network {
+  var network = Network.new()
+  for id in ids { network.add_station(id, settings) }
+  network
+}
+
 // What a daemon has after it saves the network, exits and starts again.
 pub fn after_restart(network: Network) -> Network {
   var fresh = Network.new()
   _ = fresh.restore(network.save())
   fresh
+}
+
+// Pushes a reading that arrives at once. Its time is in seconds.
+pub fn report(edit network: Network, time: Int, counter: Int, station: u64 = 1) -> Update {
+  network.push(Reading { station, time, counter }, time)
+}
+
+// Pushes readings such as "0:00 4000, 3:15 4120", and returns what each brought.
+pub fn feed(edit network: Network, readings: Str, station: u64 = 1) -> List<Update> {
+  var updates = List<Update>()
+  for reading in readings.split(',') {
+    [time, count] = reading.words().list() else panic("a reading is H:MM COUNT")
+    counter = count.to_int() else panic("a count is a number")
+    updates.push(report(edit network, time_of(time), counter, station))
+  }
+
+  updates
+}
+
+// Returns the seconds that a time such as "3:15" stands for.
+pub fn time_of(text: Str) -> Int {
+  [hours, minutes] = text.split(':').filter_map(part => part.to_int()) else panic("a time is H:MM")
+  hours * 3600 + minutes * 60
+}
+
+pub fn clock(time: Int) -> Text { "{time / 3600}:{(time / 60 % 60).zero_pad(2)}" }
+pub fn span(start: Int, end: Int) -> Text { "{clock(start)}-{clock(end)}" }
+pub fn mm(micrometers: Int) -> Text { "{F64(micrometers) / 1000.0} mm" }
+pub fn depth(rain: Stretch) -> Text { "{mm(rain.micrometers)} {span(rain.start, rain.end)}" }
+
+// Describes each alarm that the updates raise, and each storm that they close.
+pub fn news(updates: [Update]) -> List<Text> {
+  var lines = List<Text>()
+  for update in updates {
+    for alarm in update.crossings {
+      lines.push("{mm(alarm.threshold)} in {alarm.length / 60} min with {depth(alarm.rain)}")
+    }
+
+    if update.closed is some(storm) {
+      lines.push("closes {mm(storm.micrometers)} {span(storm.start, storm.end)}")
+    }
+  }
+
+  lines
 }
 
 // Returns a reading of any kind: on time or late, and with a count that stands, rises, falls, rolls

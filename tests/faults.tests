@@ -1,20 +1,9 @@
 // Draws each kind of fault that could pass for a downpour, and compares the answers with what fell.
 
 import random
-import ../helpers { any_reading, monsoon_settings }
-import ../raingauge { Network, Reading, Silence }
+import ../helpers { any_reading, network_of, report }
+import ../raingauge { Silence }
 import ../station { Update }
-
-fn station_at(counter: Int) -> Network {
-  var network = Network.new()
-  network.add_station(1, monsoon_settings)
-  _ = network.report(0, counter)
-  network
-}
-
-fn Network.report(edit self, time: Int, counter: Int) -> Update {
-  @push(Reading { station: 1, time, counter }, time)
-}
 
 // Returns a count that's more than a day's rain past the one before it.
 fn count_far_past(edit rng: random.Rng, before: Int) -> Int {
@@ -22,7 +11,8 @@ fn count_far_past(edit rng: random.Rng, before: Int) -> Int {
 }
 
 test "a gauge that sends garbage stays silent until two of its counts agree" (seed: u64) {
-  var rng = random.new(seed), network = station_at(4000), time = 0, count = 4000
+  var rng = random.new(seed), network = network_of([1]), time = 0, count = 4000
+  _ = report(edit network, 0, 4000)
   for sent in 0..3 + rng.below(100) {
     time += 900 * (1 + rng.below(4))
 
@@ -33,14 +23,14 @@ test "a gauge that sends garbage stays silent until two of its counts agree" (se
       count_far_past(edit rng, count)
     }
 
-    expect network.report(time, count).verdict == :held
+    expect report(edit network, time, count).verdict == :held
 
     // No other kind of reading makes the next one believable.
     match rng.below(5) {
-      0 => expect network.report(time, count).verdict == :repeated
-      1 => expect network.report(time - 1, 4000 + rng.below(9)).verdict == :late
-      2 => expect network.report(time, count + 65_536) fails :counter_out_of_range
-      3 if sent >= 2 => expect network.report(time, 4000 + rng.below(9)).interval is none
+      0 => expect report(edit network, time, count).verdict == :repeated
+      1 => expect report(edit network, time - 1, 4000 + rng.below(9)).verdict == :late
+      2 => expect report(edit network, time, count + 65_536) fails :counter_out_of_range
+      3 if sent >= 2 => expect report(edit network, time, 4000 + rng.below(9)).interval is none
       else => {}
     }
   }
@@ -49,14 +39,15 @@ test "a gauge that sends garbage stays silent until two of its counts agree" (se
   expect network.open_storm(1) is none
 
   tips = rng.below(151)
-  recovery = network.report(time + 900, (count + tips) % 65_536)
+  recovery = report(edit network, time + 900, (count + tips) % 65_536)
   expect recovery.crossings.is_empty()
   expect recovery.interval is some(jump) and jump.tips == tips and jump.may_miss_rain()
 }
 
 test "false zeros never add rain, and put none in a short period" (seed: u64) {
   var rng = random.new(seed), time = 0, count = 1 + rng.below([20, 300, 5000][rng.below(3)])
-  var network = station_at(count), fell = 0, counted = 0, is_marked = false
+  var network = network_of([1]), fell = 0, counted = 0, is_marked = false
+  _ = report(edit network, 0, count)
   for _ in 0..20 {
     // Some reports read 0, with or without an outage, and then two are true.
     zeros = rng.below(4)
@@ -66,7 +57,8 @@ test "false zeros never add rain, and put none in a short period" (seed: u64) {
       count += tips
       fell += tips
 
-      interval = network.report(time, if sent < zeros { 0 } else { count }).interval else continue
+      interval =
+        report(edit network, time, if sent < zeros { 0 } else { count }).interval else continue
       counted += interval.tips
       is_marked = is_marked or interval.may_miss_rain()
       expect counted <= fell and (counted == fell or is_marked)
@@ -77,7 +69,8 @@ test "false zeros never add rain, and put none in a short period" (seed: u64) {
 
 test "an outage's rain is in no short period, once any reading has shown it" (seed: u64) {
   var rng = random.new(seed), time = 0, total = [1, 65_535 - rng.below(100)][rng.below(2)]
-  var network = station_at(total)
+  var network = network_of([1])
+  _ = report(edit network, 0, total)
   for _ in 0..10 {
     // The outage ends with a count that may be stale, and then one from its wet hours arrives.
     length = 1201 + rng.below(30_000)
@@ -86,12 +79,12 @@ test "an outage's rain is in no short period, once any reading has shown it" (se
 
     // An outage with 0 on both sides is marked, and so can't be disputed.
     if (total + shown) % 65_536 == 0 and shown == 0 { return }
-    expect network.report(time, (total + shown) % 65_536).interval?.tips == shown
+    expect report(edit network, time, (total + shown) % 65_536).interval?.tips == shown
     total += shown + hidden
 
     // Garbage may come first, and be held.
-    if rng.below(4) == 0 { _ = network.report(time + 1, 30_000) }
-    ignored = network.report(time - rng.below(2) * rng.below(length - 900), total % 65_536)
+    if rng.below(4) == 0 { _ = report(edit network, time + 1, 30_000) }
+    ignored = report(edit network, time - rng.below(2) * rng.below(length - 900), total % 65_536)
     expect ignored == Update { verdict: ignored.verdict } and ignored.verdict is not :held
 
     for routine in 0..2 {
@@ -99,7 +92,7 @@ test "an outage's rain is in no short period, once any reading has shown it" (se
       time += 900
       total += tips
       is_mixed = routine == 0 and hidden > 0
-      expect network.report(time, total % 65_536).interval is some(interval)
+      expect report(edit network, time, total % 65_536).interval is some(interval)
         and interval.is_outage == is_mixed
         and interval.tips == tips + if is_mixed { hidden } else { 0 }
     }
@@ -108,8 +101,9 @@ test "an outage's rain is in no short period, once any reading has shown it" (se
 
 test "however far a clock goes back, the rain that it hid is in no short period" (seed: u64) {
   var rng = random.new(seed), total = [4000, 65_520 - rng.below(100)][rng.below(2)]
-  var network = station_at(total), time = 900 * (20 + rng.below(20))
-  for routine in [time - 900, time] { _ = network.report(routine, total) }
+  var network = network_of([1]), time = 900 * (20 + rng.below(20))
+  _ = report(edit network, 0, total)
+  for routine in [time - 900, time] { _ = report(edit network, routine, total) }
 
   // The clock goes back just after a routine report. Later ones may be lost, or have no rain.
   var fell_when_behind = 0, fell_since = 0
@@ -121,7 +115,7 @@ test "however far a clock goes back, the rain that it hid is in no short period"
     fell_since += tips
     if sent > 0 and rng.below(8) == 0 { continue }
 
-    update = network.report(time, total % 65_536)
+    update = report(edit network, time, total % 65_536)
     if update.verdict is :late {
       (fell_when_behind, fell_since) = (fell_when_behind + fell_since, 0)
     }
@@ -139,14 +133,15 @@ test "however far a clock goes back, the rain that it hid is in no short period"
 }
 
 test "a reading that was counted or held changes nothing, whenever it comes again" (seed: u64) {
-  var rng = random.new(seed), network = station_at(100), taken: List<(Int, Int)> = [(0, 100)]
+  var rng = random.new(seed), network = network_of([1]), taken: List<(Int, Int)> = [(0, 100)]
+  _ = report(edit network, 0, 100)
   for sent in 0..30 {
     (time, count) = any_reading(edit rng, sent)
-    if network.report(time, count).verdict is :counted | :held { taken.push((time, count)) }
+    if report(edit network, time, count).verdict is :counted | :held { taken.push((time, count)) }
 
     before = network.save()
     for (past_time, past_count) in taken {
-      again = network.report(past_time, past_count)
+      again = report(edit network, past_time, past_count)
       expect again == Update { verdict: again.verdict }
     }
 
@@ -156,7 +151,8 @@ test "a reading that was counted or held changes nothing, whenever it comes agai
 
 test "a count that sticks at a wild value never adds rain, or loses any unmarked" (seed: u64) {
   var rng = random.new(seed), time = 0, total = [1, 4000, 65_400][rng.below(3)] + rng.below(130)
-  var network = station_at(total), fell = 0, counted = 0, is_marked = false
+  var network = network_of([1]), fell = 0, counted = 0, is_marked = false
+  _ = report(edit network, 0, total)
 
   // It may be anywhere, but a count near the true one or the top makes the return believable.
   wild = [total - 1 - rng.below(150), 65_535 - rng.below(150), rng.below(65_536)][rng.below(3)]
@@ -170,7 +166,7 @@ test "a count that sticks at a wild value never adds rain, or loses any unmarked
     fell += tips
 
     // A wrong count that rain or a restart would explain is believed, as README.md says.
-    update = network.report(time, if sent < stuck_reports { stuck } else { total % 65_536 })
+    update = report(edit network, time, if sent < stuck_reports { stuck } else { total % 65_536 })
     if sent == 0 and update.verdict is not :held { return }
     if sent < stuck_reports { stuck_until = time }
 

@@ -4,34 +4,21 @@ import codec
 import random
 import ../envelope { unwrap, wrap }
 import ../gauge { latest_time }
-import ../helpers { monsoon_settings }
-import ../raingauge { Network, Reading }
+import ../helpers { feed, network_of, report, time_of }
+import ../raingauge { Network }
 
 // Station 1 has an open storm with gaps, a count before a fall, a disputed outage and a held
 // reading.
 fn eventful_network() -> Network {
-  var network = Network.new()
-  network.add_station(1, monsoon_settings)
-  for (minute, counter) in [
-    (0, 4000),
-    (15, 4040),
-    (30, 4062),
-    (45, 2),
-    (90, 2),
-    (90, 9),
-    (105, 31_000),
-  ] {
-    _ = network.push(Reading { station: 1, time: minute * 60, counter }, minute * 60)
-  }
-
+  var network = network_of([1])
+  _ = feed(edit network, "0:00 4000, 0:15 4040, 0:30 4062, 0:45 2, 1:30 2, 1:30 9, 1:45 31000")
   network
 }
 
 // Restores forged contents beside station 7. Returns whether they were taken, once every call has
 // been tried on what they brought.
 fn survives(contents: [u8]) -> Bool {
-  var network = Network.new()
-  network.add_station(7, monsoon_settings)
+  var network = network_of([7])
   before = network.save()
 
   ids = network.restore(wrap(contents)) catch _ {
@@ -41,7 +28,7 @@ fn survives(contents: [u8]) -> Bool {
 
   for station in ids {
     for (time, counter) in [(0, 0), (7200, 12), (8100, 60), (90_000, 60), (latest_time, 65_535)] {
-      _ = network.push(Reading { station, time, counter }, time) catch _ { continue }
+      _ = report(edit network, time, counter, station) catch _ { continue }
       _ = network.open_storm(station)
     }
 
@@ -147,8 +134,7 @@ test "a save of the second version still restores, with all that it remembers" {
   expect network.set_thresholds(1, 2, [1]) fails :missing_rain
 
   (counter, tips, is_outage) = each((3999, 7, false), (4000, 8, true), (4122, 2, true))
-  expect network.push(Reading { station: 1, time: 40_500, counter }, 40_500).interval
-      is some(interval)
+  expect report(edit network, time_of("11:15"), counter).interval is some(interval)
     and (interval.tips, interval.is_outage) == (tips, is_outage)
 }
 

@@ -1,29 +1,27 @@
 // Short runs of readings with the settings of hosts/c/ingest.c, and all that each one brings.
 
 import ../gauge { Gauge }
-import ../helpers { after_restart, monsoon_gauge, monsoon_settings }
-import ../raingauge { Network, Reading, Silence }
+import ../helpers {
+  after_restart, clock, depth, feed, mm, monsoon_gauge, monsoon_settings, network_of, news, span,
+}
+import ../raingauge { Network, Silence }
 import ../station { Settings, Update }
 import ../storm { Storm }
-import ../window { Stretch }
 
 data Run { network: Network, answers: List<Text>, closed: List<Storm> }
 
 // Pushes readings such as "0:00 4000, 3:15 4120" to a fresh station. The first has no answer.
 // RESTART in place of a reading saves the network, and restores it into a new one.
 fn run(readings: Str, gauge: Gauge = monsoon_gauge) -> Run {
-  var network = Network.new(), answers = List<Text>(), closed = List<Storm>()
-  network.add_station(1, Settings { ..monsoon_settings, gauge })
+  var network = network_of([1], Settings { ..monsoon_settings, gauge })
+  var answers = List<Text>(), closed = List<Storm>()
   for reading in readings.split(',') {
     if reading.trim() == "RESTART" {
       network = after_restart(network)
       continue
     }
 
-    numbers = reading.replace(":", " ").words().filter_map(word => word.to_int())
-    [hours, minutes, counter] = numbers else panic("a reading is H:MM COUNT")
-    time = hours * 3600 + minutes * 60
-    update = network.push(Reading { station: 1, time, counter }, Int.max_value())
+    update = feed(edit network, reading)[0]
     if update.verdict is not :first { answers.push(describe(update)) }
     if update.closed is some(storm) { closed.push(storm) }
   }
@@ -36,11 +34,7 @@ fn describe(update: Update) -> Text {
 
   var text = "{span(interval.start, interval.end)} {interval.change.name} {interval.tips}"
   if interval.is_outage { text.add(" outage") }
-  for alarm in update.crossings {
-    text.add(", {mm(alarm.threshold)} in {alarm.length / 60} min with {depth(alarm.rain)}")
-  }
-
-  if update.closed is some(storm) { text.add(", closes {mm(storm.micrometers)}") }
+  for line in news([update]) { text.add(", {line}") }
   text
 }
 
@@ -52,16 +46,11 @@ fn Run.storm(self, period: Size) -> Text {
   "{mm(storm.micrometers)}, peak {wettest}, {mm(peak.micrometers_left_out)} left out"
 }
 
-fn clock(time: Int) -> Text { "{time / 3600}:{(time / 60 % 60).zero_pad(2)}" }
-fn span(start: Int, end: Int) -> Text { "{clock(start)}-{clock(end)}" }
-fn mm(micrometers: Int) -> Text { "{F64(micrometers) / 1000.0} mm" }
-fn depth(rain: Stretch) -> Text { "{mm(rain.micrometers)} {span(rain.start, rain.end)}" }
-
 test "two storms in a day cross its threshold together, and keep their own peaks" {
   day = run("0:00 4000, 3:00 4120, 10:00 4120, 13:00 4220, 13:15 4222")
   expect day.answers == [
     "0:00-3:00 advanced 120 outage",
-    "3:00-10:00 unchanged 0 outage, closes 60 mm",
+    "3:00-10:00 unchanged 0 outage, closes 60 mm 0:00-3:00",
     "10:00-13:00 advanced 100 outage, 100 mm in 1440 min with 110 mm 0:00-13:00",
     "13:00-13:15 advanced 2",
   ]
@@ -218,8 +207,11 @@ test "only a reading from within the latest outage disputes it, and only if that
 
 test "a dispute doesn't reopen a storm that the outage closed" {
   day = run("0:00 4000, 0:15 4010, 7:00 4010, 7:00 4130, 7:15 4130")
-  expect day.answers[1..]
-    == ["0:15-7:00 unchanged 0 outage, closes 5 mm", "conflicting", "7:00-7:15 advanced 120 outage"]
+  expect day.answers[1..] == [
+    "0:15-7:00 unchanged 0 outage, closes 5 mm 0:00-0:15",
+    "conflicting",
+    "7:00-7:15 advanced 120 outage",
+  ]
   expect day.storm(period: 0) == "60 mm, peak unknown, 60 mm left out"
 }
 
@@ -248,7 +240,7 @@ test "a storm and its alarms go on across restarts" {
     "repeated",
     "0:15-0:30 advanced 22, 30 mm in 60 min with 31 mm 0:00-0:30",
     "0:30-0:45 advanced 8",
-    "0:45-6:45 unchanged 0 outage, closes 35 mm",
+    "0:45-6:45 unchanged 0 outage, closes 35 mm 0:00-0:45",
   ]
 
   expect day.closed is [storm]
@@ -269,13 +261,13 @@ test "the time that the daemon was down is judged by the next reading" {
 
 test "dry time counts across a restart" {
   expect run("0:00 4000, 0:15 4010, 3:15 4010, RESTART, 6:00 4010, 6:15 4010").answers[2..]
-    == ["3:15-6:00 unchanged 0 outage", "6:00-6:15 unchanged 0, closes 5 mm"]
+    == ["3:15-6:00 unchanged 0 outage", "6:00-6:15 unchanged 0, closes 5 mm 0:00-0:15"]
 }
 
 test "a closed storm's rain still raises alarms after a restart, and isn't handed over again" {
   day = run("0:00 4000, 3:00 4120, 10:00 4120, RESTART, 13:00 4220")
   expect day.answers[1..] == [
-    "3:00-10:00 unchanged 0 outage, closes 60 mm",
+    "3:00-10:00 unchanged 0 outage, closes 60 mm 0:00-3:00",
     "10:00-13:00 advanced 100 outage, 100 mm in 1440 min with 110 mm 0:00-13:00",
   ]
 

@@ -8,9 +8,11 @@ import random
 import ../alarms { Alarms }
 import ../counter { Outage }
 import ../gauge { Gauge, Sample }
-import ../helpers { after_restart, any_reading, monsoon_settings }
+import ../helpers {
+  after_restart, any_reading, feed, monsoon_settings, network_of, report, time_of,
+}
 import ../raingauge { Network, Reading }
-import ../station { Settings, Station, Update }
+import ../station { Settings, Station }
 import ../storm { Cutter }
 import ../window { Period }
 
@@ -39,15 +41,8 @@ fn unbroken_network() -> Network {
     Period { length: 86_400, counts_outages: true },
   ]
 
-  var network = Network.new()
-  for id in [u64(1), 2] {
-    network.add_station(id, Settings { ..monsoon_settings, periods })
-  }
-
-  for (minute, counter) in [(0, 4000), (180, 4120), (600, 4120), (615, 4140), (630, 4160)] {
-    _ = network.report(minute, counter)
-  }
-
+  var network = network_of([1, 2], Settings { ..monsoon_settings, periods })
+  _ = feed(edit network, "0:00 4000, 3:00 4120, 10:00 4120, 10:15 4140, 10:30 4160")
   network
 }
 
@@ -58,16 +53,13 @@ fn restored_network(hex: Str = older_save, ids: [u64] = [1, 2]) -> Network {
   if each(false, true) { after_restart(network) } else { network }
 }
 
-fn Network.report(edit self, minute: Int, counter: Int) -> Update {
-  @push(Reading { station: 1, time: minute * 60, counter }, minute * 60)
-}
-
 test "an older save's station goes on, and its alarms still count a closed storm" {
   var restored = restored_network(), unbroken = unbroken_network()
-  update = restored.report(645, 4180)
+  update = report(edit restored, time_of("10:45"), 4180)
   expect update.crossings.map(alarm => (alarm.length, alarm.rain.micrometers)) == [(43_200, 90_000)]
-  expect update == unbroken.report(645, 4180)
-  expect restored.report(1005, 4180) == unbroken.report(1005, 4180)
+  expect update == report(edit unbroken, time_of("10:45"), 4180)
+  expect report(edit restored, time_of("16:45"), 4180)
+    == report(edit unbroken, time_of("16:45"), 4180)
 }
 
 test "an older save's station that has had no rain is just like a new one" {
@@ -79,13 +71,14 @@ test "an older save's periods keep their positions, and have their rain when giv
   expect network.set_thresholds(1, 0, [20_000, 20_001]) == [20_000]
   expect network.set_thresholds(1, 1, [80_000, 80_001]) == [80_000]
   expect network.set_thresholds(1, 3, []) fails :unknown_period
-  expect network.report(645, 4190).crossings.map(alarm => (alarm.length, alarm.threshold))
+  expect report(edit network, time_of("10:45"), 4190).crossings
+      .map(alarm => (alarm.length, alarm.threshold))
     == [(1800, 20_001), (43_200, 80_001)]
 }
 
 test "a period that had no thresholds waits for the storms that closed before an older save" {
   var network = restored_network()
-  expect network.report(990, 4160).closed?.micrometers == 20_000
+  expect report(edit network, time_of("16:30"), 4160).closed?.micrometers == 20_000
 
   // The save doesn't have the 60 mm for this period. Station 2 has had no rain to lose.
   expect network.set_thresholds(1, 2, [20_000, 20_001]) fails :missing_rain
@@ -120,30 +113,26 @@ test "a period that may lack rain gets no thresholds until a whole length after 
   expect network.set_thresholds(1, 2, []).is_empty() and network.save() == before
   expect network.set_thresholds(1, 1, [20_000]).is_empty()
 
-  _ = network.report(13 * 60, 4220)
+  _ = report(edit network, time_of("13:00"), 4220)
   network = after_restart(network)
-  _ = network.report(33 * 60 + 45, 4220)
+  _ = report(edit network, time_of("33:45"), 4220)
   expect network.set_thresholds(1, 2, [100_000, 50_000]) fails :missing_rain
 
-  _ = network.report(34 * 60, 4220)
+  _ = report(edit network, time_of("34:00"), 4220)
   expect network.set_thresholds(1, 2, [100_000, 50_000]) == [50_000]
 }
 
 test "a save from once thresholds could be changed is trusted" {
   var network = restored_network(later_closed_storm, [1])
   if each(false, true) {
-    network = Network.new()
-    network.add_station(1, monsoon_settings)
+    network = network_of([1])
     _ = network.set_thresholds(1, 2, [])
-    for (minute, counter) in [(0, 4000), (180, 4120), (600, 4120)] {
-      _ = network.report(minute, counter)
-    }
-
+    _ = feed(edit network, "0:00 4000, 3:00 4120, 10:00 4120")
     network = after_restart(network)
   }
 
   expect network.set_thresholds(1, 2, [100_000, 50_000]) == [50_000]
-  expect network.report(13 * 60, 4220).crossings is [alarm]
+  expect report(edit network, time_of("13:00"), 4220).crossings is [alarm]
     and (alarm.length, alarm.threshold) == (86_400, 100_000)
     and (alarm.rain.micrometers, alarm.rain.start) == (110_000, 0)
 }
@@ -202,10 +191,10 @@ test "a reading that an earlier build counted or held changes nothing either" (s
 
 test "after a save of the first version, a late reading counts if it's newer than the save" {
   var network = restored_network()
-  _ = network.report(645, 4160)
-  (minute, is_outage) = each((630, false), (631, true))
-  expect network.report(minute, 4161).verdict == :late
-  expect network.report(660, 4170).interval?.is_outage == is_outage
+  _ = report(edit network, time_of("10:45"), 4160)
+  (time, is_outage) = each(("10:30", false), ("10:31", true))
+  expect report(edit network, time_of(time), 4161).verdict == :late
+  expect report(edit network, time_of("11:00"), 4170).interval?.is_outage == is_outage
 }
 
 // Returns the next reading of showers and long dry spells, with some reports lost.
@@ -236,7 +225,7 @@ test "a change at an older save's station goes by all the rain, or waits until i
     if rng.below(4) == 0 { network = after_restart(network) }
     if step > 0 {
       sample = next_sample(edit rng, sample)
-      expect network.report(sample.time / 60, sample.counter) == unbroken.push(sample)
+      expect report(edit network, sample.time, sample.counter) == unbroken.push(sample)
     }
 
     position = rng.below(periods.size)

@@ -1,7 +1,7 @@
 // Follows README.md's advice on saves and on replaying a log after the daemon restarts.
 
 import random
-import ../helpers { after_restart, monsoon_settings }
+import ../helpers { after_restart, network_of }
 import ../raingauge { Network, Reading }
 import ../station { Update }
 
@@ -35,12 +35,6 @@ fn make_log(edit rng: random.Rng) -> List<Reading> {
   log
 }
 
-fn new_network() -> Network {
-  var network = Network.new()
-  network.add_station(1, monsoon_settings)
-  network
-}
-
 fn Network.push_all(edit self, log: [Reading]) -> List<Update> {
   var updates = List<Update>()
   for reading in log { updates.push(@push(reading, reading.time)) }
@@ -62,7 +56,7 @@ fn replay_start(updates: [Update]) -> Size {
 
 test "a replayed station goes on as if the daemon had never stopped" (seed: u64) {
   set_time_limit(120s)
-  var rng = random.new(seed), unbroken = new_network(), restarted = new_network()
+  var rng = random.new(seed), unbroken = network_of([1]), restarted = network_of([1])
   log = make_log(edit rng)
   stop = 200 + rng.below(80)
   start = replay_start(unbroken.push_all(log[..stop]))
@@ -73,13 +67,13 @@ test "a replayed station goes on as if the daemon had never stopped" (seed: u64)
 }
 
 test "the advice can spare most of a log" {
-  var rng = random.new(1), network = new_network()
+  var rng = random.new(1), network = network_of([1])
   expect replay_start(network.push_all(make_log(edit rng))) > 200
 }
 
 test "a station that's restored again and again answers as if it never had been" (seed: u64) {
   set_time_limit(120s)
-  var rng = random.new(seed), unbroken = new_network(), restarted = new_network()
+  var rng = random.new(seed), unbroken = network_of([1]), restarted = network_of([1])
   for reading in make_log(edit rng)[..100] {
     if rng.below(4) == 0 { restarted = after_restart(restarted) }
     expect restarted.silent_stations(reading.time) == unbroken.silent_stations(reading.time)
@@ -92,7 +86,7 @@ test "a station that's restored again and again answers as if it never had been"
 
 test "a save and the log since then recover from a crash" (seed: u64) {
   set_time_limit(120s)
-  var rng = random.new(seed), unbroken = new_network()
+  var rng = random.new(seed), unbroken = network_of([1])
   log = make_log(edit rng)
   saved_at = rng.below(log.size)
   _ = unbroken.push_all(log[..saved_at])
@@ -104,7 +98,7 @@ test "a save and the log since then recover from a crash" (seed: u64) {
 
 test "a replay with the latest thresholds stands in for the changes that were made" (seed: u64) {
   set_time_limit(120s)
-  var rng = random.new(seed), unbroken = new_network(), restarted = new_network()
+  var rng = random.new(seed), unbroken = network_of([1]), restarted = network_of([1])
   log = make_log(edit rng)
   position = rng.below(3)
   _ = unbroken.set_thresholds(1, position, [])

@@ -2,38 +2,27 @@
 // tests/replay.tests show how a restored station goes on.
 
 import ../gauge { Gauge }
-import ../helpers { after_restart, monsoon_gauge, monsoon_settings }
-import ../raingauge { Network, Reading, Silence, UnknownStation }
-import ../station { Settings, Update }
+import ../helpers {
+  after_restart, feed, monsoon_gauge, monsoon_settings, network_of, report, time_of,
+}
+import ../raingauge { Network, Silence, UnknownStation }
+import ../station { Settings }
 import ../window { Period }
-
-fn network_of(ids: [u64]) -> Network {
-  var network = Network.new()
-  for id in ids { network.add_station(id, monsoon_settings) }
-  network
-}
-
-fn Network.report(edit self, station: u64, minute: Int, counter: Int) -> Update {
-  @push(Reading { station, time: minute * 60, counter }, minute * 60)
-}
 
 // Stations 9, 2 and 5. The last has a 0.2 mm bucket, and has never reported.
 fn three_stations() -> Network {
   var network = network_of([9, 2])
   gauge = Gauge { ..monsoon_gauge, micrometers_per_tip: 200 }
   network.add_station(5, Settings { ..monsoon_settings, gauge })
-  _ = network.report(9, 0, 700)
-  _ = network.report(2, 0, 300)
+  _ = report(edit network, 0, 700, station: 9)
+  _ = report(edit network, 0, 300, station: 2)
   network
 }
 
 // Station 1, half an hour into a storm of 31 mm.
 fn in_a_storm() -> Network {
   var network = network_of([1])
-  for (minute, counter) in [(0, 4000), (15, 4040), (30, 4062)] {
-    _ = network.report(1, minute, counter)
-  }
-
+  _ = feed(edit network, "0:00 4000, 0:15 4040, 0:30 4062")
   network
 }
 
@@ -57,8 +46,8 @@ test "one station is saved with its own settings, and joins another network" {
   expect network.silent_stations(0)
     == [Silence { station: 7, since: none }, Silence { station: 5, since: none }]
 
-  _ = network.report(5, 0, 10)
-  expect network.report(5, 15, 15).interval?.micrometers == 1000
+  _ = report(edit network, 0, 10, station: 5)
+  expect report(edit network, time_of("0:15"), 15, station: 5).interval?.micrometers == 1000
   expect three_stations().save_station(8) fails UnknownStation { id: 8 }
 }
 
@@ -88,7 +77,7 @@ test "two networks that restore one save share nothing" {
   save = in_a_storm().save()
   var one = Network.new(), other = Network.new()
   expect one.restore(save) == [1] and other.restore(save) == [1]
-  _ = one.report(1, 45, 4070)
+  _ = report(edit one, time_of("0:45"), 4070)
   expect one.open_storm(1)?.micrometers == 35_000
   expect other.open_storm(1)?.micrometers == 31_000
 }
@@ -97,7 +86,7 @@ test "a save doesn't grow with the storms that have closed" {
   var network = network_of([1]), counter = 4000, sizes = List<Int>()
   for quarter in 0..120 * 96 {
     if quarter % 96 == 48 { counter += 2 }
-    _ = network.report(1, quarter * 15, counter)
+    _ = report(edit network, quarter * 900, counter)
     if quarter % 96 == 95 { sizes.push(network.save().size) }
   }
 
@@ -109,9 +98,8 @@ test "a very large station is restored in time" {
   set_time_limit(120s)
   (period_count, readings) = each((1, 200_000), (100_000, 2))
   periods = List.filled(period_count, Period { length: 1_000_000_000, thresholds: [1] })
-  var network = Network.new()
-  network.add_station(1, Settings { ..monsoon_settings, periods })
-  for minute in 0..readings { _ = network.report(1, minute, minute % 65_536) }
+  var network = network_of([1], Settings { ..monsoon_settings, periods })
+  for minute in 0..readings { _ = report(edit network, minute * 60, minute % 65_536) }
 
   expect after_restart(network).open_storm(1) == network.open_storm(1)
 }
@@ -124,6 +112,6 @@ test "a station that moves to another daemon reports its storm once" {
   expect from.remove_station(1)?.tips == 62
   expect after_restart(from).open_storm(1) fails UnknownStation { id: 1 }
 
-  expect to.report(1, 45, 4070).closed is none
-  expect to.report(1, 405, 4070).closed?.tips == 70
+  expect report(edit to, time_of("0:45"), 4070).closed is none
+  expect report(edit to, time_of("6:45"), 4070).closed?.tips == 70
 }

@@ -1,94 +1,54 @@
 // Changes the thresholds of running stations. With the settings of hosts/c/ingest.c, position 0 is
 // the 15-minute period, and 1 is the 60-minute one.
 
-import ../helpers { after_restart, monsoon_settings }
-import ../raingauge { Network, Reading }
+import ../helpers { after_restart, feed, monsoon_settings, network_of, news }
 import ../station { Settings }
 import ../window { Period }
 
-fn network_of(ids: [u64], periods: [Period] = monsoon_settings.periods) -> Network {
-  var network = Network.new()
-  for id in ids {
-    network.add_station(id, Settings { ..monsoon_settings, periods })
-  }
-
-  network
-}
-
-// Pushes readings such as "0:00 4000, 0:15 4020", and returns their alarms and closed storms.
-fn Network.feed(edit self, readings: Str, station: u64 = 1) -> List<Text> {
-  var news = List<Text>()
-  for reading in readings.split(',') {
-    numbers = reading.replace(":", " ").words().filter_map(word => word.to_int())
-    [hours, minutes, counter] = numbers else panic("a reading is H:MM COUNT")
-    time = hours * 3600 + minutes * 60
-    update = @push(Reading { station, time, counter }, time)
-    for alarm in update.crossings {
-      rain = depth(alarm.rain.micrometers, alarm.rain.start, alarm.rain.end)
-      news.push("{mm(alarm.threshold)} in {alarm.length / 60} min with {rain}")
-    }
-
-    if update.closed is some(storm) {
-      news.push("closes {depth(storm.micrometers, storm.start, storm.end)}")
-    }
-  }
-
-  news
-}
-
-fn clock(time: Int) -> Text { "{time / 3600}:{(time / 60 % 60).zero_pad(2)}" }
-fn mm(micrometers: Int) -> Text { "{F64(micrometers) / 1000.0} mm" }
-
-fn depth(micrometers: Int, start: Int, end: Int) -> Text {
-  "{mm(micrometers)} {clock(start)}-{clock(end)}"
-}
-
 test "new thresholds replace the old in the middle of a storm, whose summary is the same" {
   var changed = network_of([1]), unchanged = network_of([1])
-  expect changed.feed("0:00 4000, 0:15 4020").is_empty()
+  expect news(feed(edit changed, "0:00 4000, 0:15 4020")).is_empty()
   expect changed.set_thresholds(1, 1, [20_000, 40_000]).is_empty()
-  expect changed.feed("0:30 4044, 0:45 4064, 1:00 4084")
+  expect news(feed(edit changed, "0:30 4044, 0:45 4064, 1:00 4084"))
     == ["20 mm in 60 min with 22 mm 0:00-0:30", "40 mm in 60 min with 42 mm 0:00-1:00"]
 
-  _ = unchanged.feed("0:00 4000, 0:15 4020, 0:30 4044, 0:45 4064, 1:00 4084")
-  last = Reading { station: 1, time: 7 * 3600, counter: 4084 }
-  update = changed.push(last, last.time)
-  expect update == unchanged.push(last, last.time) and update.crossings.is_empty()
-  expect update.closed is some(storm)
-    and depth(storm.micrometers, storm.start, storm.end) == "42 mm 0:00-1:00"
+  _ = feed(edit unchanged, "0:00 4000, 0:15 4020, 0:30 4044, 0:45 4064, 1:00 4084")
+  updates = feed(edit changed, "7:00 4084")
+  expect updates == feed(edit unchanged, "7:00 4084")
+    and news(updates) == ["closes 42 mm 0:00-1:00"]
 }
 
 test "thresholds already reached are returned, and announced only after the rain drops" {
   var network = network_of([1])
-  expect network.feed("0:00 4000, 0:15 4020, 0:30 4040").is_empty()
+  expect news(feed(edit network, "0:00 4000, 0:15 4020, 0:30 4040")).is_empty()
   expect network.set_thresholds(1, 1, [25_000, 20_000, 10_000]) == [20_000, 10_000]
-  expect network.feed("0:45 4050, 1:00 4050, 1:15 4050, 1:30 4050, 1:45 4070")
+  expect news(feed(edit network, "0:45 4050, 1:00 4050, 1:15 4050, 1:30 4050, 1:45 4070"))
     == ["25 mm in 60 min with 25 mm 0:00-0:45", "10 mm in 60 min with 10 mm 1:30-1:45"]
 }
 
 test "the same list again announces nothing twice" {
   var network = network_of([1])
-  _ = network.feed("0:00 4000, 0:15 4040, 0:30 4062")
+  _ = feed(edit network, "0:00 4000, 0:15 4040, 0:30 4062")
   before = network.save()
   expect network.set_thresholds(1, 1, [30_000, 50_000]) == [30_000]
   expect network.save() == before
-  expect network.feed("0:45 4070").is_empty()
+  expect news(feed(edit network, "0:45 4070")).is_empty()
 }
 
 test "an empty list silences one period at one station, which keeps its peak" {
   var network = network_of([1, 2])
-  for station in [u64(1), 2] { _ = network.feed("0:00 4000", station) }
+  for station in [u64(1), 2] { _ = feed(edit network, "0:00 4000", station) }
   expect network.set_thresholds(1, 0, []).is_empty()
-  expect network.feed("0:15 4070") == ["30 mm in 60 min with 35 mm 0:00-0:15"]
+  expect news(feed(edit network, "0:15 4070")) == ["30 mm in 60 min with 35 mm 0:00-0:15"]
   expect network.open_storm(1) is some(storm) and storm.peaks[0].wettest?.micrometers == 35_000
-  expect network.feed("0:15 4070", station: 2)
+  expect news(feed(edit network, "0:15 4070", station: 2))
     == ["15 mm in 15 min with 35 mm 0:00-0:15", "30 mm in 60 min with 35 mm 0:00-0:15"]
 }
 
 test "a period with no thresholds can be given some before the first reading" {
-  var network = network_of([1], [Period { length: 3600 }])
+  var network = network_of([1], Settings { ..monsoon_settings, periods: [Period { length: 3600 }] })
   expect network.set_thresholds(1, 0, [5000]).is_empty()
-  expect network.feed("0:00 10, 0:15 20") == ["5 mm in 60 min with 5 mm 0:00-0:15"]
+  expect news(feed(edit network, "0:00 10, 0:15 20")) == ["5 mm in 60 min with 5 mm 0:00-0:15"]
 }
 
 test "a change is refused for its station, its position or a threshold, and changes nothing" {
@@ -102,34 +62,35 @@ test "a change is refused for its station, its position or a threshold, and chan
   expect network.set_thresholds(1, 1, [20_000, 0]) fails :threshold(1)
   expect network.set_thresholds(1, 1, [Int.min_value(), 0]) fails :threshold(0)
   expect network.save() == before
-  expect network.feed("0:00 4000, 0:15 4070")
+  expect news(feed(edit network, "0:00 4000, 0:15 4070"))
     == ["15 mm in 15 min with 35 mm 0:00-0:15", "30 mm in 60 min with 35 mm 0:00-0:15"]
 }
 
 test "a save has the thresholds of its own time" {
   var network = network_of([1])
-  _ = network.feed("0:00 4000, 0:15 4020")
+  _ = feed(edit network, "0:00 4000, 0:15 4020")
   var first = after_restart(network)
   _ = network.set_thresholds(1, 1, [20_000])
   var second = after_restart(network)
-  expect first.feed("0:30 4044").is_empty()
-  expect second.feed("0:30 4044") == ["20 mm in 60 min with 22 mm 0:00-0:30"]
+  expect news(feed(edit first, "0:30 4044")).is_empty()
+  expect news(feed(edit second, "0:30 4044")) == ["20 mm in 60 min with 22 mm 0:00-0:30"]
 }
 
 test "a period that had no thresholds still counts a closed storm's rain" {
   day = Period { length: 86_400, counts_outages: true, thresholds: each([], [100_000]) }
-  var network = network_of([1], [Period { length: 900 }, day])
-  _ = network.feed("0:00 4000")
+  var network =
+    network_of([1], Settings { ..monsoon_settings, periods: [Period { length: 900 }, day] })
+  _ = feed(edit network, "0:00 4000")
   _ = network.set_thresholds(1, 1, [])
-  expect network.feed("3:00 4120, 10:00 4120") == ["closes 60 mm 0:00-3:00"]
+  expect news(feed(edit network, "3:00 4120, 10:00 4120")) == ["closes 60 mm 0:00-3:00"]
   if each(false, true) { network = after_restart(network) }
   expect network.set_thresholds(1, 1, [100_000, 60_000]) == [60_000]
-  expect network.feed("13:00 4220") == ["100 mm in 1440 min with 110 mm 0:00-13:00"]
+  expect news(feed(edit network, "13:00 4220")) == ["100 mm in 1440 min with 110 mm 0:00-13:00"]
 }
 
 test "a change goes by the last good reading, and by the rain that its period may count" {
   var network = network_of([1])
-  _ = network.feed("0:00 4000, 0:30 4040, 0:45 4050, 2:00 31000")
+  _ = feed(edit network, "0:00 4000, 0:30 4040, 0:45 4050, 2:00 31000")
   list: List<Int> = [1, 5000, 5001, 25_000, 5000, Int.max_value()]
   expect network.set_thresholds(1, 1, list) == [1, 5000, 5000]
   expect network.set_thresholds(1, 2, list) == [1, 5000, 5001, 25_000, 5000]

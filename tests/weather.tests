@@ -3,8 +3,8 @@
 
 import random
 import ../gauge { Interval }
-import ../helpers { after_restart, usual_gauge }
-import ../raingauge { Network, Reading }
+import ../helpers { after_restart, network_of, usual_gauge }
+import ../raingauge { Reading }
 import ../station { Settings }
 import ../storm { Storm }
 import ../window { Crossing, Peak, Period, Stretch }
@@ -144,8 +144,8 @@ data Answers {
 }
 
 fn run_library(world: World) -> Answers {
-  var network = Network.new(), answers = Answers {}
-  network.add_station(1, Settings { gauge: usual_gauge, dry_spell, periods })
+  var network = network_of([1], Settings { gauge: usual_gauge, dry_spell, periods })
+  var answers = Answers {}
   for reading in world.readings {
     update = network.push(reading, minutes * 60)
     expect update.crossings.all(crossing => crossing.rain.end == reading.time)
@@ -325,9 +325,9 @@ test "nothing is reported that didn't fall, and nothing is missed without a mark
 test "thresholds that keep changing agree with the model, and alter no storm" (seed: u64) {
   set_time_limit(120s)
   world = make_world(seed, has_wild_counts: true)
-  var rng = random.new(seed +% 1), network = Network.new(), storms = List<Storm>(), counted = 0
+  var rng = random.new(seed +% 1), storms = List<Storm>(), counted = 0
   var watched = periods.map(period => Period { ..period, thresholds: [] })
-  network.add_station(1, Settings { gauge: usual_gauge, dry_spell, periods: watched })
+  var network = network_of([1], Settings { gauge: usual_gauge, dry_spell, periods: watched })
 
   for reading in world.readings {
     if rng.below(3) == 0 {
