@@ -1,5 +1,5 @@
-// Saves networks and single stations, and restores them into others. tests/monsoon.tests and
-// tests/replay.tests show how a restored station goes on.
+// Saves networks and single stations, and restores them into others. tests/replay.tests and
+// tests/rules/daemon_restarts.tests show how a restored station goes on.
 
 import ../gauge { Gauge }
 import ../helpers {
