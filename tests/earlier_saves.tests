@@ -1,8 +1,6 @@
-// Restores saves of the first version. The oldest are from before thresholds could be changed, when
-// alarms followed only the periods that had some.
+// Restores the saves of earlier builds, both kept ones and ones that are made up as those would.
 
 import bytes { Bytes }
-import codec
 import crc { crc32 }
 import random
 import ../alarms { Alarms }
@@ -15,46 +13,33 @@ import ../raingauge { Network, Reading }
 import ../station { Settings, Station }
 import ../storm { Cutter }
 import ../window { Period }
-
-// What that build saved of `unbroken_network`. Keep these bytes as they are.
-const older_save = """
-  5241494e53415645010000004f02000000000000819a476401838f4207b26ef98764099715ba3cc29832a1a9a1f8bbe0
-  00e0e00087bd0329100356735f156b72a769e90a189619d00719b0041a000001183c19f401828f42d8c619401019a893
-  84fc0c8e0e97176fc100a303843eebb2c5b5004019080701ea01905f010019c0a801401a80510188ca139e22f461cbb9
-  cec08bc6f7cb7df318286019a08c86ca13241ff4612073f7cbafe91419a893192490c0828f19102700000019204ea305
-  0b04aa651c9cf7cbcddea203241ff461f7cb19249019a08c19102719a89319249019102783241ff461f7cb19a89319a0
-  8c19204e0019204e83843eebb2c5b50040190807a203241ff461f7cb19249019a08c19102719a8931924901910278324
-  1ff461f7cb19a89319a08c19204e0019204e83843eebb2c5b501ea01905f010019c0a8a203241ff461f7cb19249019a0
-  8c19102719a89319249019102783241ff461f7cb19a89319a08c19204e0019204e83843eebb2c5b501401a8051011960
-  54817df3a1050b04aa651c9cf7cbcddea303241ff461f7cb19302a001960ea19249019a08c19102719a8931924901910
-  2783241ff461f7cb19a893001a803801001a80380183843eebb2c5b501ea01905f010019c0a802838f4207b26ef98764
-  099715ba3cc29832a1a9a1f8bbe000e0e00087bd0329100356735f156b72a769e90a189619d00719b0041a000001183c
-  19f401e084fc0c8e0e97176fc100a303843eebb2c5b5004019080701ea01905f010019c0a801401a805101e019605481
-  7df3a1050b04aa651c9cf7cbcdde60e0000083843eebb2c5b501ea01905f010019c0a857060879
-  """
-
-// Station 1 is 20 mm into a storm at 10:30, after one of 60 mm. Station 2 has never reported.
-fn unbroken_network() -> Network {
-  periods: List<Period> = [
-    Period { length: 1800 },
-    Period { length: 43_200, counts_outages: true, thresholds: [90_000] },
-    Period { length: 86_400, counts_outages: true },
-  ]
-
-  var network = network_of([1, 2], Settings { ..monsoon_settings, periods })
-  _ = feed(edit network, "0:00 4000, 3:00 4120, 10:00 4120, 10:15 4140, 10:30 4160")
-  network
+import ./kept_saves {
+  eventful_network, fixed_thresholds_closed_storm, fixed_thresholds_open_storm, unbroken_network,
+  version_1_closed_storm, version_1_eventful, version_2_doubts,
 }
 
-fn restored_network(hex: Str = older_save, ids: [u64] = [1, 2]) -> Network {
+fn restored_network(save: [u8], ids: [u64] = [1]) -> Network {
   var network = Network.new()
-  save = codec.from_hex(hex.replace("\n", "")) else panic("it's hex")
   expect network.restore(save) == ids
   if each(false, true) { after_restart(network) } else { network }
 }
 
+test "a save of version 2 still restores, with all that it remembers" {
+  var network = restored_network(version_2_doubts)
+  expect network.set_thresholds(1, 2, [1]) fails :missing_rain
+
+  (counter, tips, is_outage) = each((3999, 7, false), (4000, 8, true), (4122, 2, true))
+  expect report(edit network, time_of("11:15"), counter).interval is some(interval)
+    and (interval.tips, interval.is_outage) == (tips, is_outage)
+}
+
+test "a save of version 1 still restores" {
+  expect restored_network(version_1_eventful).save() == eventful_network().save()
+}
+
 test "an older save's station goes on, and its alarms still count a closed storm" {
-  var restored = restored_network(), unbroken = unbroken_network()
+  var restored = restored_network(fixed_thresholds_open_storm, [1, 2])
+  var unbroken = unbroken_network()
   update = report(edit restored, time_of("10:45"), 4180)
   expect update.crossings.map(alarm => (alarm.length, alarm.rain.micrometers)) == [(43_200, 90_000)]
   expect update == report(edit unbroken, time_of("10:45"), 4180)
@@ -63,11 +48,12 @@ test "an older save's station goes on, and its alarms still count a closed storm
 }
 
 test "an older save's station that has had no rain is just like a new one" {
-  expect restored_network().save_station(2) == unbroken_network().save_station(2)
+  expect restored_network(fixed_thresholds_open_storm, [1, 2]).save_station(2)
+    == unbroken_network().save_station(2)
 }
 
 test "an older save's periods keep their positions, and have their rain when given thresholds" {
-  var network = restored_network()
+  var network = restored_network(fixed_thresholds_open_storm, [1, 2])
   expect network.set_thresholds(1, 0, [20_000, 20_001]) == [20_000]
   expect network.set_thresholds(1, 1, [80_000, 80_001]) == [80_000]
   expect network.set_thresholds(1, 3, []) fails :unknown_period
@@ -77,7 +63,7 @@ test "an older save's periods keep their positions, and have their rain when giv
 }
 
 test "a period that had no thresholds waits for the storms that closed before an older save" {
-  var network = restored_network()
+  var network = restored_network(fixed_thresholds_open_storm, [1, 2])
   expect report(edit network, time_of("16:30"), 4160).closed?.micrometers == 20_000
 
   // The save doesn't have the 60 mm for this period. Station 2 has had no rain to lose.
@@ -85,28 +71,8 @@ test "a period that had no thresholds waits for the storms that closed before an
   expect network.set_thresholds(2, 2, [20_000]).is_empty()
 }
 
-// A station of hosts/c/ingest.c, but with no thresholds for 24 hours, after 0:00 4000, 3:00 4120
-// and 10:00 4120. The second was saved once thresholds could be changed. Keep these bytes as they
-// are.
-const older_closed_storm = """
-  5241494e5341564501000000c700000000000000819a476201838f4207b26ef98764099715ba3cc29832a1a9a1f8bbe
-  000e082ca13b81500828f42d8c619181019302a0087bd0329100356735f156b72a769e90a189619d00719b0041a0000
-  01183c19f401828f42d8c619181019a08c84fc0c8e0e97176fc1197062a303843eebb2c5b500e901983a19840300e90
-  2307550c319100e01401a805101e0196054817df3a2050b04aa651c9cf7cbcdde60e01960ea0083843eebb2c5b500e9
-  01983a19840360e01960ea0083843eebb2c5b500e902307550c319100ed844db8e
-  """
-
-const later_closed_storm = """
-  5241494e5341564501000000f500000000000000819a476201838f4207b26ef98764099715ba3cc29832a1a9a1f8bbe
-  000e082ca13b81500828f42d8c619181019302a0087bd0329100356735f156b72a769e90a189619d00719b0041a0000
-  01183c19f401828f42d8c619181019a08c84fc0c8e0e97176fc1197062a303843eebb2c5b500e901983a19840300e90
-  2307550c319100e01401a805101e0196054817df3a3050b04aa651c9cf7cbcdde60e01960ea0083843eebb2c5b500e9
-  01983a19840360e01960ea0083843eebb2c5b500e902307550c319100ea103241ff461f7cb19302a001960ea83241ff
-  461f7cb19302a001960ea001960ea83843eebb2c5b501401a80510106e813f5
-  """
-
 test "a period that may lack rain gets no thresholds until a whole length after an older save" {
-  var network = restored_network(older_closed_storm, [1])
+  var network = restored_network(fixed_thresholds_closed_storm)
   before = network.save()
   expect network.set_thresholds(1, 2, [100_000, 50_000]) fails :missing_rain
   expect network.set_thresholds(1, 2, [0]) fails :threshold(0)
@@ -123,7 +89,7 @@ test "a period that may lack rain gets no thresholds until a whole length after 
 }
 
 test "a save from once thresholds could be changed is trusted" {
-  var network = restored_network(later_closed_storm, [1])
+  var network = restored_network(version_1_closed_storm)
   if each(false, true) {
     network = network_of([1])
     _ = network.set_thresholds(1, 2, [])
@@ -190,7 +156,7 @@ test "a reading that an earlier build counted or held changes nothing either" (s
 }
 
 test "after a save of the first version, a late reading counts if it's newer than the save" {
-  var network = restored_network()
+  var network = restored_network(fixed_thresholds_open_storm, [1, 2])
   _ = report(edit network, time_of("10:45"), 4160)
   (time, is_outage) = each(("10:30", false), ("10:31", true))
   expect report(edit network, time_of(time), 4161).verdict == :late
