@@ -7,7 +7,7 @@ import ../alarms { Alarms }
 import ../counter { Outage }
 import ../gauge { Gauge, Sample }
 import ../helpers {
-  after_restart, any_reading, feed, monsoon_settings, network_of, report, time_of,
+  after_restart, any_reading, feed, monsoon_settings, network_of, news, report, time_of,
 }
 import ../raingauge { Network, Reading }
 import ../station { Settings, Station }
@@ -15,7 +15,7 @@ import ../storm { Cutter }
 import ../window { Period }
 import ./kept_saves {
   eventful_network, fixed_thresholds_closed_storm, fixed_thresholds_open_storm, unbroken_network,
-  version_1_closed_storm, version_1_eventful, version_2_doubts,
+  version_1_closed_storm, version_1_eventful, version_2_doubts, version_2_new_thresholds,
 }
 
 fn restored_network(save: [u8], ids: [u64] = [1]) -> Network {
@@ -31,6 +31,14 @@ test "a save of version 2 still restores, with all that it remembers" {
   (counter, tips, is_outage) = each((3999, 7, false), (4000, 8, true), (4122, 2, true))
   expect report(edit network, time_of("11:15"), counter).interval is some(interval)
     and (interval.tips, interval.is_outage) == (tips, is_outage)
+}
+
+// That build has to restore this one's saves too, and it tests fields that nothing else reads.
+test "version 2 is still written byte for byte as its first build wrote it" {
+  var network = eventful_network()
+  _ = network.set_thresholds(1, 1, [20_000])
+  expect network.save() == version_2_new_thresholds
+  expect restored_network(version_2_doubts).save() == version_2_doubts
 }
 
 test "a save of version 1 still restores" {
@@ -153,6 +161,29 @@ test "a reading that an earlier build counted or held changes nothing either" (s
   before = network.save()
   for reading in taken { expect network.push(reading, reading.time).interval is none }
   expect network.save() == before
+}
+
+test "a save of version 1 remembers no jump, and one of version 2 does" {
+  var station = Station.new(monsoon_settings)
+  for (time, counter) in [(0, 100), (900, 65_535), (1800, 65_535)] {
+    _ = station.push(Sample { time, counter })
+  }
+
+  var earlier = from_first_version(station, station.alarms)
+  update = report(edit earlier, time_of("0:45"), 100)
+  expect update.interval is some(rollover)
+    and (rollover.change, rollover.tips, rollover.is_outage) == (:rolled_over, 101, false)
+  expect news([update]) == [
+    "15 mm in 15 min with 50.5 mm 0:30-0:45",
+    "30 mm in 60 min with 50.5 mm 0:30-0:45",
+    "50 mm in 60 min with 50.5 mm 0:30-0:45",
+  ]
+
+  var network = network_of([1])
+  _ = feed(edit network, "0:00 100, 0:15 65535, 0:30 65535")
+  network = after_restart(network)
+  expect report(edit network, time_of("0:45"), 100).interval is some(jump)
+    and (jump.change, jump.tips, jump.is_outage) == (:jumped, 0, true)
 }
 
 test "after a save of the first version, a late reading counts if it's newer than the save" {

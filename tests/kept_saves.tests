@@ -96,3 +96,20 @@ pub const version_2_doubts: List<u8> = from_hex("""
   1c9cf7cbcdde60e01960ea0083843eebb2c5b500e901983a19840360e01960ea0083843eebb2c5b500e902307550c31
   9100e60e0000083843eebb2c5b501401a805101f8092b31
   """)
+
+// `eventful_network`, once its 60-minute period had been given just a threshold of 20 mm.
+pub const version_2_new_thresholds: List<u8> = from_hex("""
+  5241494e53415645020000004902000000000000819a4762018453118f4207b26ef9e08a64099715ba3c7e5fc29832a1
+  a9a1f8bb44c755ee19de0f01828f42d8c6191879199c18e082ca13b81500828f42d8c602198c0a0187bd032910035673
+  5f156b72a769e90a189619d00719b0041a000001183c19f401828f42d8c602191815199c18e084fc0c8e0e97176fc119
+  8c0aa303843eebb2c5b500e901983a19840300e901204e19100e01ea01a08601001a80510188ca139e22f461cbb9cec0
+  8bc6f7cb7df31840a206ca13241ff4612073f7cbafe902198c0a190807c0add819e8030000191815198c0ac0ce610001
+  0086ca13241ff4612073f7cbafe902198c0a190807c0add819e80300010019007da3050b04aa651c9cf7cbcdde608324
+  1ff461f7cb1984030019204e000083843eebb2c5b500e901983a198403a103241ff461f7cb198c0a19080719e8038324
+  1ff461f7cb198c0a0019007d0019e80383843eebb2c5b500e901204e19100ea303241ff461f7cb1984030019204e1908
+  0719840319f82a198c0a19080719e80383241ff461f7cb198c0a0019007d0019007d83843eebb2c5b501ea01a0860100
+  1a805101196054817df3a3050b04aa651c9cf7cbcdde6083241ff461f7cb1984030019204e000083843eebb2c5b500e9
+  01983a198403a103241ff461f7cb198c0a19080719e80383241ff461f7cb198c0a0019007d0019e80383843eebb2c5b5
+  00e901204e19100ea303241ff461f7cb1984030019204e19080719840319f82a198c0a19080719e80383241ff461f7cb
+  198c0a0019007d0019007d83843eebb2c5b501ea01a08601001a8051019756e5db
+  """)

@@ -1,8 +1,13 @@
 // More rain than the daily limit isn't believed.
 
 import ../../gauge { Gauge }
-import ../../helpers { monsoon_gauge }
+import ../../helpers { monsoon_gauge, monsoon_settings }
+import ../../station { Settings }
 import ./runs { run }
+
+fn with_limit(max_tips_per_day: Int) -> Settings {
+  Settings { ..monsoon_settings, gauge: Gauge { ..monsoon_gauge, max_tips_per_day } }
+}
 
 test "a logger that's swapped in a two-day outage is a jump" {
   expect run("0:00 4000, 48:00 20000, 48:15 20002").answers
@@ -10,11 +15,9 @@ test "a logger that's swapped in a two-day outage is a jump" {
 }
 
 test "a daily limit of 0 is none, and a negative one is refused" {
-  expect run("0:00 4000, 48:00 20000", Gauge { ..monsoon_gauge, max_tips_per_day: 0 }).answers
+  expect run("0:00 4000, 48:00 20000", with_limit(0)).answers
     == ["0:00-48:00 advanced 16000 outage"]
-  expect run("0:00 4000", Gauge { ..monsoon_gauge, max_tips_per_day: -1 }) fails :gauge(
-    :max_tips_per_day
-  )
+  expect run("0:00 4000", with_limit(-1)) fails :gauge(:max_tips_per_day)
 }
 
 test "the daily limit is for each day or part of one" {

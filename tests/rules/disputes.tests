@@ -63,3 +63,11 @@ test "a late reading can dispute an outage once it has ended, and twice is no mo
   expect run("{early}, 1:00 4100, 1:00 4100, 7:15 4100, 1:00 4100, 7:30 4102").answers[3..]
     == ["late", "late", "7:00-7:15 advanced 100 outage", "late", "7:15-7:30 advanced 2"]
 }
+
+test "a count that rolled over from outside the margin disputes nothing" {
+  expect run("0:00 65300, 7:00 65300, 7:00 100, 7:15 100").answers[1..] == [
+    "conflicting",
+    "7:00-7:15 restarted 100, 15 mm in 15 min with 50 mm 7:00-7:15, "
+      + "30 mm in 60 min with 50 mm 7:00-7:15, 50 mm in 60 min with 50 mm 7:00-7:15",
+  ]
+}

@@ -66,3 +66,28 @@ test "a reading that's held afterward doesn't undo a late count" {
   expect run("3:00 4000, 0:15 4010, 3:15 31000, 3:15 4130").answers.last()
     == "3:00-3:15 advanced 130 outage"
 }
+
+test "an outage that a late count made can be disputed" {
+  day = run("0:00 4000, 0:15 4000, 0:05 4010, 0:30 4010, 0:30 4050, 0:45 4050, 1:00 4090")
+  expect day.answers[1..] == [
+    "late",
+    "0:15-0:30 advanced 10 outage",
+    "conflicting",
+    "0:30-0:45 advanced 40 outage",
+    "0:45-1:00 advanced 40, 15 mm in 15 min with 20 mm 0:45-1:00",
+  ]
+
+  expect open_storm(day, period: 0) == "45 mm, peak 20 mm 0:45-1:00, 25 mm left out"
+}
+
+test "a late count doesn't make an outage of a restart" {
+  expect run("0:00 4000, 0:15 4010, 0:05 4020, 0:30 40").answers.last()
+    == "0:15-0:30 restarted 40, 15 mm in 15 min with 20 mm 0:15-0:30"
+}
+
+test "a late reading is disregarded up to the time of a rollover, and no later" {
+  expect run("2:45 65530, 3:00 4, 0:15 24, 3:15 44").answers.last()
+    == "3:00-3:15 advanced 40, 15 mm in 15 min with 20 mm 3:00-3:15"
+  expect run("2:45 65530, 3:00 4, 3:15 4, 3:01 24, 3:30 44").answers.last()
+    == "3:15-3:30 advanced 40 outage"
+}

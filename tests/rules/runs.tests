@@ -1,10 +1,7 @@
 // Runs readings through a station with the settings of hosts/c/ingest.c. Each other file in this
 // folder has the examples of one rule.
 
-import ../../gauge { Gauge }
-import ../../helpers {
-  after_restart, depth, feed, mm, monsoon_gauge, monsoon_settings, network_of, news, span,
-}
+import ../../helpers { after_restart, depth, feed, mm, monsoon_settings, network_of, news, span }
 import ../../raingauge { Network }
 import ../../station { Settings, Update }
 import ../../storm { Storm }
@@ -13,18 +10,18 @@ pub data Run { network: Network, answers: List<Text>, closed: List<Storm> }
 
 // Pushes readings such as "0:00 4000, 3:15 4120" to a fresh station. The first has no answer.
 // RESTART in place of a reading saves the network, and restores it into a new one.
-pub fn run(readings: Str, gauge: Gauge = monsoon_gauge) -> Run {
-  plain = run_once(readings, gauge)
+pub fn run(readings: Str, settings: Settings = monsoon_settings) -> Run {
+  plain = run_once(readings, settings)
 
   // Whatever a rule remembers has to outlast a restart, wherever that comes.
-  restarted = run_once(readings.replace(",", ", RESTART,"), gauge)
+  restarted = run_once(readings.replace(",", ", RESTART,"), settings)
   expect restarted.answers == plain.answers and restarted.closed == plain.closed
   expect restarted.network.save() == plain.network.save()
   plain
 }
 
-fn run_once(readings: Str, gauge: Gauge) -> Run {
-  var network = network_of([1], Settings { ..monsoon_settings, gauge })
+fn run_once(readings: Str, settings: Settings) -> Run {
+  var network = network_of([1], settings)
   var answers = List<Text>(), closed = List<Storm>()
   for reading in readings.split(',') {
     if reading.trim() == "RESTART" {
