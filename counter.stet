@@ -36,7 +36,7 @@ pub type Counter {
   // The first reading, or the last that was counted.
   pub readonly last: Sample? = none,
   // A held reading that's newer than `last`.
-  pub readonly suspect: Sample? = none,
+  pub readonly held: Sample? = none,
   // How many readings have been held since `last`, up to `longest_row`.
   pub readonly held_in_a_row: Int = 0,
   // Where the counter stood before it restarted, until a different count is counted.
@@ -49,7 +49,7 @@ pub type Counter {
   pub readonly late_count: Int? = none,
   // The time of the latest reading that was held, or counted with a lower count than before. Up to
   // then, a late reading with a higher count may be a repeat.
-  pub readonly last_break: Time? = none,
+  pub readonly last_hold_or_fall: Time? = none,
   // The last good reading before a jump by way of a held one, until a different count is counted.
   pub readonly before_jump: Sample? = none,
 }
@@ -60,16 +60,20 @@ pub type Counter {
     good.counter < @gauge.counter_size and @last is some(last) and good.time < last.time
   }
 
-  claim 0 <= @held_in_a_row <= longest_row and (@held_in_a_row == 0) == (@suspect is none)
+  claim 0 <= @held_in_a_row <= longest_row and (@held_in_a_row == 0) == (@held is none)
   claim if @last is some(last) { last.counter < @gauge.counter_size }
-  claim if @suspect is some(suspect) {
-    suspect.counter < @gauge.counter_size
+  claim if @held is some(held) {
+    held.counter < @gauge.counter_size
       and @last is some(last)
-      and last.time < suspect.time
-      and @tips_from_last(suspect) is none
+      and last.time < held.time
+      and @tips_from_last(held) is none
   }
 
-pub Counter is Bytes
+// Saves know these two fields by their earlier names.
+pub Counter is Bytes {
+  held as "suspect"
+  last_hold_or_fall as "last_break"
+}
 
 pub fn Counter.new(gauge: ValidGauge) -> Counter { Counter { gauge } }
 
@@ -109,21 +113,21 @@ pub fn Counter.advance(edit self, sample: Sample) -> (Verdict, Interval?) {
   }
 
   if @outage is some(outage) and disputes(@gauge, outage, last, sample) { @is_disputed = true }
-  if (@last_break else -1) < sample.time < last.time and sample.counter > last.counter {
+  if (@last_hold_or_fall else -1) < sample.time < last.time and sample.counter > last.counter {
     @late_count = min(sample.counter, @late_count else sample.counter)
   }
 
-  newest = @suspect else last
+  newest = @held else last
   if sample.time < newest.time { return (:late, none) }
   if sample == newest { return (:repeated, none) }
   if sample.time == last.time { return (:conflicting, none) }
 
-  // The sample may share its time with the suspect, as when a garbled report is sent again intact.
+  // The sample may share its time with the held one, as when a garbled report is sent again intact.
   trusts_last = @held_in_a_row < longest_row
   direct = if trusts_last { interval_between(@gauge, last, sample, @is_disputed) } else { none }
   explained = least_rain(direct, @jump(last, sample)) else {
     if sample.time == newest.time { return (:conflicting, none) }
-    (@suspect, @last_break) = (sample, sample.time)
+    (@held, @last_hold_or_fall) = (sample, sample.time)
     if trusts_last { @held_in_a_row += 1 }
     return (:held, none)
   }
@@ -132,7 +136,7 @@ pub fn Counter.advance(edit self, sample: Sample) -> (Verdict, Interval?) {
   if sample.counter != last.counter { interval = @undo_jump(interval, sample) else interval }
   if @late_count is some(count) and reaches(interval, sample, count) { interval.is_outage = true }
 
-  if sample.counter < last.counter { @last_break = sample.time }
+  if sample.counter < last.counter { @last_hold_or_fall = sample.time }
   if sample.counter != last.counter {
     @count_before_fall = if interval.is_restart() { last.counter } else { none }
     @before_jump = none
@@ -144,13 +148,13 @@ pub fn Counter.advance(edit self, sample: Sample) -> (Verdict, Interval?) {
   @outage = if is_disputable { Outage { from: last, tips: interval.tips } } else { none }
   (@is_disputed, @late_count) = (false, none)
 
-  (@last, @suspect, @held_in_a_row) = (sample, none, 0)
+  (@last, @held, @held_in_a_row) = (sample, none, 0)
   (:counted, interval)
 }
 
 // A save of the first version doesn't say when a reading was last held or fell, so any reading up
 // to its newest may be a repeat.
-pub fn Counter.assume_break(edit self) { @last_break = (@suspect else @last)?.time }
+pub fn Counter.assume_break(edit self) { @last_hold_or_fall = (@held else @last)?.time }
 
 // Whether an interval reached or passed a late reading's higher count. If so, some of its rain had
 // fallen by that reading, and nobody knows when that really was.
@@ -168,22 +172,23 @@ fn disputes(gauge: ValidGauge, outage: Outage, last: Sample, sample: Sample) -> 
     and shown.tips > outage.tips
 }
 
-// A sample may follow on from the last good one, if the suspect was garbled, or from the suspect,
+// A sample may follow on from the last good one, if the held one was garbled, or from the held one,
 // if the counter jumped. Given time, any jump looks like rain, so the smaller count is the one to
 // trust.
 fn least_rain(direct: Interval?, jumped: Interval?) -> Interval? {
-  leap = jumped else return direct
-  if direct is some(interval) and interval.tips <= leap.tips { direct } else { leap }
+  jump = jumped else return direct
+  if direct is some(interval) and interval.tips <= jump.tips { direct } else { jump }
 }
 
-// Returns the interval since the last good sample, if the counter could have jumped to the suspect.
+// Returns the interval since the last good sample, if the counter could have jumped to the held
+// one.
 fn Counter.jump(self, last: Sample, sample: Sample) -> Interval? {
   proved require sample.counter < @gauge.counter_size
 
-  leap = try @suspect
-  if sample.time <= leap.time { return none }
+  held = try @held
+  if sample.time <= held.time { return none }
 
-  onward = try following_on(@gauge, leap, sample)
+  onward = try following_on(@gauge, held, sample)
   is_outage = @is_disputed or @gauge.is_outage(last, sample)
   Interval { ..onward, start: last.time, change: :jumped, is_outage }
 }

@@ -10,7 +10,7 @@ pub spec fn Counter.time(self) -> Time { @last?.time else 0 }
 
 // Whether a reading from this time or a later one has already come in.
 pub spec fn Counter.has_reached(self, time: Int) -> Bool {
-  (@last is some(last) and time <= last.time) or (@suspect is some(held) and time <= held.time)
+  (@last is some(last) and time <= last.time) or (@held is some(held) and time <= held.time)
 }
 
 // The tips that a sample shows since the last good one, unless three in a row have been held.
@@ -19,9 +19,9 @@ spec fn Counter.tips_from_last(self, sample: Sample) -> Int? {
 }
 
 // The tips since the held reading, if the sample follows on from it with less rain than any other
-// way. A leap is never rain, even if it could pass for a restart or a long outage's downpour.
-spec fn Counter.tips_since_leap(self, sample: Sample) -> Int? {
-  held = try @suspect
+// way. A jump is never rain, even if it could pass for a restart or a long outage's downpour.
+spec fn Counter.tips_since_held(self, sample: Sample) -> Int? {
+  held = try @held
   if sample.time <= held.time or not runs_on(@gauge, held, sample) { return none }
 
   spec tips = tips_forward(@gauge, held, sample)
@@ -31,7 +31,7 @@ spec fn Counter.tips_since_leap(self, sample: Sample) -> Int? {
 // The tips above the count before a fall, if the sample would be an advance to it or beyond.
 spec fn Counter.tips_above_fall(self, sample: Sample) -> Int? {
   spec tips = sample.counter - (try @count_before_fall)
-  spec is_direct = @tips_from_last(sample) is not none and @tips_since_leap(sample) is none
+  spec is_direct = @tips_from_last(sample) is not none and @tips_since_held(sample) is none
 
   if is_direct and tips >= 0 { tips } else { none }
 }
@@ -41,7 +41,7 @@ spec fn Counter.tips_above_fall(self, sample: Sample) -> Int? {
 spec fn Counter.tips_on_return(self, sample: Sample) -> Int? {
   good = try @before_jump
   otherwise =
-    try (@tips_since_leap(sample) else @tips_above_fall(sample) else @tips_from_last(sample))
+    try (@tips_since_held(sample) else @tips_above_fall(sample) else @tips_from_last(sample))
   if sample.counter == @last?.counter or not runs_on(@gauge, good, sample) { return none }
 
   spec tips = tips_forward(@gauge, good, sample)
@@ -52,7 +52,7 @@ spec fn Counter.tips_on_return(self, sample: Sample) -> Int? {
 // time open for one that is.
 pub spec fn Counter.is_news(self, sample: Sample) -> Bool {
   not @has_reached(sample.time)
-    or (@suspect?.time == sample.time and @tips_from_last(sample) is not none)
+    or (@held?.time == sample.time and @tips_from_last(sample) is not none)
 }
 
 // Whether a sample is from the latest outage, and follows on from its start with more tips.
@@ -67,7 +67,7 @@ pub spec fn Counter.is_contradicted_by(self, sample: Sample) -> Bool {
 // Whether a sample is older than the last good one but has a higher count, and isn't disregarded.
 pub spec fn Counter.is_outrun_by(self, sample: Sample) -> Bool {
   @last is some(last)
-    and (@last_break else -1) < sample.time < last.time
+    and (@last_hold_or_fall else -1) < sample.time < last.time
     and sample.counter > last.counter
 }
 
@@ -81,7 +81,7 @@ spec fn Counter.catches_up(self, sample: Sample, change: Change) -> Bool {
 spec fn Counter.is_done_with(self, sample: Sample) -> Bool {
   not @is_news(sample)
     and not @is_contradicted_by(sample)
-    and (sample.counter <= (@last?.counter else -1) or sample.time <= (@last_break else -1))
+    and (sample.counter <= (@last?.counter else -1) or sample.time <= (@last_hold_or_fall else -1))
     and not (@last is some(last)
       and last.time < sample.time
       and @tips_from_last(sample) is not none)
@@ -165,7 +165,7 @@ pub spec fn counts_in_full(before: Counter, sample: Sample, counted: Interval?) 
   spec gauge = before.gauge
   spec tips = tips_forward(gauge, last, sample)
   spec is_near_top = gauge.counter_size - last.counter <= gauge.rollover_margin
-  spec is_next = last.time < sample.time and (before.suspect?.time else sample.time) == sample.time
+  spec is_next = last.time < sample.time and (before.held?.time else sample.time) == sample.time
   spec is_in_reach = (last.counter <= sample.counter or is_near_top) and before.held_in_a_row < 3
 
   if is_next and is_in_reach and is_believable(gauge, tips, sample.time - last.time) {
@@ -198,7 +198,7 @@ pub spec fn settles_doubt(before: Counter, sample: Sample, counted: Interval?) -
   spec direct = before.tips_from_last(sample)
 
   spec in_jump = before.tips_on_return(sample)
-    else before.tips_since_leap(sample)
+    else before.tips_since_held(sample)
     else before.tips_above_fall(sample)
 
   if in_jump is some(tips) {
@@ -222,7 +222,7 @@ pub spec fn settles_doubt(before: Counter, sample: Sample, counted: Interval?) -
 // an earlier jump, and it's marked.
 pub spec fn shuts_out_garbage(before: Counter, sample: Sample, counted: Interval?) -> Bool {
   if before.held_in_a_row >= 3 and counted is some(interval) {
-    before.suspect is some(held)
+    before.held is some(held)
       and held.time < sample.time
       and runs_on(before.gauge, held, sample)
       and interval.tips
@@ -259,7 +259,7 @@ pub spec fn remembers_jump(
   after: Counter,
   counted: Interval?,
 ) -> Bool {
-  if counted is not none and before.tips_since_leap(sample) is not none {
+  if counted is not none and before.tips_since_held(sample) is not none {
     after.before_jump == before.last
   } else if counted is not none and sample.counter != before.last?.counter {
     after.before_jump is none
@@ -296,7 +296,8 @@ pub spec fn remembers_late_count(
 ) -> Bool {
   spec has_fallen = verdict is :counted and sample.counter < (before.last?.counter else 0)
 
-  after.last_break == (if verdict is :held or has_fallen { sample.time } else { before.last_break })
+  after.last_hold_or_fall
+      == (if verdict is :held or has_fallen { sample.time } else { before.last_hold_or_fall })
     and if verdict is :counted {
       after.late_count is none
     } else if before.is_outrun_by(sample) {
@@ -309,9 +310,10 @@ pub spec fn remembers_late_count(
 // No reading that had come in before a save of the first version can be a late one with a higher
 // count afterward, and nothing else changes.
 pub spec fn assumes_break(saved: Counter, restored: Counter) -> Bool {
-  restored == Counter { ..saved, last_break: restored.last_break } and every time: Time {
-    saved.has_reached(time) == (time <= (restored.last_break else -1))
-  }
+  restored == Counter { ..saved, last_hold_or_fall: restored.last_hold_or_fall }
+    and every time: Time {
+      saved.has_reached(time) == (time <= (restored.last_hold_or_fall else -1))
+    }
 }
 
 // The verdict says what became of the reading, and only a good one is counted from next time.
@@ -321,9 +323,9 @@ pub spec fn keeps_its_place(
   after: Counter,
   verdict: Verdict,
 ) -> Bool {
-  spec newest = before.suspect else before.last
+  spec newest = before.held else before.last
   spec is_new = before.is_news(sample)
-  spec is_good = after.last == sample and after.suspect is none
+  spec is_good = after.last == sample and after.held is none
 
   spec row = match verdict {
     :first | :counted => 0
@@ -335,7 +337,7 @@ pub spec fn keeps_its_place(
     :first => before.last is none and is_good
     :counted => before.last is not none and is_new and is_good
     :held =>
-      before.last is not none and is_new and after.last == before.last and after.suspect == sample
+      before.last is not none and is_new and after.last == before.last and after.held == sample
     :repeated => newest == sample
     :conflicting =>
       not is_new and newest is some(known) and known.time == sample.time and known != sample

@@ -131,7 +131,7 @@ fn from_first_version(station: Station, alarms: Alarms) -> Network {
   counter = FirstCounter {
     gauge: now.gauge,
     last: now.last,
-    suspect: now.suspect,
+    suspect: now.held,
     held_in_a_row: now.held_in_a_row,
     count_before_fall: now.count_before_fall,
     outage: now.outage,
