@@ -1,4 +1,8 @@
 // Follows one gauge's counter, and turns its readings into intervals that never overlap.
+//
+// A counter can't show whether it's telling the truth, so four guesses correct what it seems to
+// say. Each keeps its evidence in a Counter's fields, and `Counter.correct` applies them all.
+// README.md says what each costs, and counter_rules.stet defines the terms of the claims.
 
 part counter_rules
 
@@ -112,43 +116,16 @@ pub fn Counter.advance(edit self, sample: Sample) -> (Verdict, Interval?) {
     return (:first, none)
   }
 
-  if @outage is some(outage) and disputes(@gauge, outage, last, sample) { @is_disputed = true }
-  if (@last_hold_or_fall else -1) < sample.time < last.time and sample.counter > last.counter {
-    @late_count = min(sample.counter, @late_count else sample.counter)
-  }
+  // Only a sample that's about to be ignored is evidence of these, so they can't wait until then.
+  @note_dispute(last, sample)
+  @note_late_count(last, sample)
+  if @reason_to_ignore(last, sample) is some(verdict) { return (verdict, none) }
 
-  newest = @held else last
-  if sample.time < newest.time { return (:late, none) }
-  if sample == newest { return (:repeated, none) }
-  if sample.time == last.time { return (:conflicting, none) }
+  explained = @explain(last, sample) else return (@hold(sample), none)
 
-  // The sample may share its time with the held one, as when a garbled report is sent again intact.
-  trusts_last = @held_in_a_row < longest_row
-  direct = if trusts_last { interval_between(@gauge, last, sample, @is_disputed) } else { none }
-  explained = least_rain(direct, @jump(last, sample)) else {
-    if sample.time == newest.time { return (:conflicting, none) }
-    (@held, @last_hold_or_fall) = (sample, sample.time)
-    if trusts_last { @held_in_a_row += 1 }
-    return (:held, none)
-  }
-
-  var interval = @undo_fall(explained, sample) else explained
-  if sample.counter != last.counter { interval = @undo_jump(interval, sample) else interval }
-  if @late_count is some(count) and reaches(interval, sample, count) { interval.is_outage = true }
-
-  if sample.counter < last.counter { @last_hold_or_fall = sample.time }
-  if sample.counter != last.counter {
-    @count_before_fall = if interval.is_restart() { last.counter } else { none }
-    @before_jump = none
-  }
-
-  if explained.change is :jumped { @before_jump = last }
-
-  is_disputable = interval.is_outage and not interval.may_miss_rain()
-  @outage = if is_disputable { Outage { from: last, tips: interval.tips } } else { none }
-  (@is_disputed, @late_count) = (false, none)
-
-  (@last, @held, @held_in_a_row) = (sample, none, 0)
+  // Moving on spends the guesses' evidence, so it comes last.
+  interval = @correct(explained, last, sample)
+  @move_on(last, sample, interval, has_jumped: explained.change is :jumped)
   (:counted, interval)
 }
 
@@ -156,61 +133,142 @@ pub fn Counter.advance(edit self, sample: Sample) -> (Verdict, Interval?) {
 // to its newest may be a repeat.
 pub fn Counter.assume_break(edit self) { @last_hold_or_fall = (@held else @last)?.time }
 
-// Whether an interval reached or passed a late reading's higher count. If so, some of its rain had
-// fallen by that reading, and nobody knows when that really was.
-fn reaches(interval: Interval, sample: Sample, count: Int) -> Bool {
-  interval.change is :rolled_over or (interval.change is :advanced and sample.counter >= count)
+// Notes a sample that shows more rain in the latest outage than the count at its end did, as when
+// that count was stale.
+fn Counter.note_dispute(edit self, last: Sample, sample: Sample) {
+  proved require @last == last and sample.counter < @gauge.counter_size
+
+  if @outage is some(outage)
+      and outage.from.time < sample.time <= last.time
+      and following_on(@gauge, outage.from, sample) is some(shown)
+      and shown.tips > outage.tips {
+    @is_disputed = true
+  }
 }
 
-// Whether a sample shows more rain in the outage than the count at its end did, as when that count
-// was stale. Such a sample is no newer than `last`, so it's one that will be ignored.
-fn disputes(gauge: ValidGauge, outage: Outage, last: Sample, sample: Sample) -> Bool {
-  proved require max(outage.from.counter, sample.counter) < gauge.counter_size
-
-  outage.from.time < sample.time <= last.time
-    and following_on(gauge, outage.from, sample) is some(shown)
-    and shown.tips > outage.tips
+// Notes a sample that's older than the last good one but has a higher count, unless it may be a
+// repeat.
+fn Counter.note_late_count(edit self, last: Sample, sample: Sample) {
+  if (@last_hold_or_fall else -1) < sample.time < last.time and sample.counter > last.counter {
+    @late_count = min(sample.counter, @late_count else sample.counter)
+  }
 }
 
-// A sample may follow on from the last good one, if the held one was garbled, or from the held one,
-// if the counter jumped. Given time, any jump looks like rain, so the smaller count is the one to
-// trust.
-fn least_rain(direct: Interval?, jumped: Interval?) -> Interval? {
-  jump = jumped else return direct
+// A second count for the held reading's time isn't ignored yet, since a garbled report may be sent
+// again intact.
+fn Counter.reason_to_ignore(self, last: Sample, sample: Sample) -> Verdict? {
+  newest = @held else last
+  if sample.time < newest.time { return :late }
+  if sample == newest { return :repeated }
+  if sample.time == last.time { return :conflicting }
+  none
+}
+
+// Returns the interval since the last good sample, or none if no believable rain explains it. The
+// sample may come from there directly, if any held one was garbled, or else by way of a jump. Given
+// time, any jump looks like rain, so the smaller count is the one to trust.
+fn Counter.explain(self, last: Sample, sample: Sample) -> Interval? {
+  proved require @last == last and last.time < sample.time and sample.counter < @gauge.counter_size
+
+  direct = if @held_in_a_row < longest_row { interval_between(@gauge, last, sample) } else { none }
+  jump = @by_way_of_held(last, sample) else return direct
   if direct is some(interval) and interval.tips <= jump.tips { direct } else { jump }
 }
 
-// Returns the interval since the last good sample, if the counter could have jumped to the held
-// one.
-fn Counter.jump(self, last: Sample, sample: Sample) -> Interval? {
+// Returns the interval since the last good sample, if the counter could have jumped to the held one
+// and gone on from there.
+fn Counter.by_way_of_held(self, last: Sample, sample: Sample) -> Interval? {
   proved require sample.counter < @gauge.counter_size
 
   held = try @held
   if sample.time <= held.time { return none }
 
   onward = try following_on(@gauge, held, sample)
-  is_outage = @is_disputed or @gauge.is_outage(last, sample)
-  Interval { ..onward, start: last.time, change: :jumped, is_outage }
+  Interval {
+    ..onward,
+    start: last.time,
+    change: :jumped,
+    is_outage: @gauge.is_outage(last, sample),
+  }
+}
+
+// Holds a sample that nothing explains, unless another has already been held for its time.
+fn Counter.hold(edit self, sample: Sample) -> Verdict {
+  proved require @last is some(last) and last.time < sample.time
+  proved require sample.counter < @gauge.counter_size and @tips_from_last(sample) is none
+
+  if @held?.time == sample.time { return :conflicting }
+
+  @held = sample
+  @held_in_a_row = min(@held_in_a_row + 1, longest_row)
+  @last_hold_or_fall = sample.time
+  :held
+}
+
+// Applies the four guesses. Two take tips away, and two doubt when the tips fell. A return from a
+// jump has to have fewer tips than would otherwise count, so it's tried after a return from a fall.
+fn Counter.correct(self, explained: Interval, last: Sample, sample: Sample) -> Interval {
+  proved require @last == last and explained.start == last.time and last.time < sample.time
+  proved require sample.counter < @gauge.counter_size
+
+  var interval = explained
+  interval = @return_from_fall(interval, last, sample) else interval
+  interval = @return_from_jump(interval, last, sample) else interval
+  if @is_disputed or @reaches_late_count(interval, sample) { interval.mark_as_outage(sample) }
+  interval
 }
 
 // A counter that goes straight back to its old count probably never restarted. The tips above that
 // count may have fallen at any time since it was read, so the interval is an outage.
-fn Counter.undo_fall(self, interval: Interval, sample: Sample) -> Interval? {
-  proved require interval.start < sample.time and sample.counter < @gauge.counter_size
+fn Counter.return_from_fall(self, interval: Interval, last: Sample, sample: Sample) -> Interval? {
+  proved require last.time < sample.time and sample.counter < @gauge.counter_size
 
   old_count = try @count_before_fall
   if interval.change is not :advanced or sample.counter < old_count { return none }
 
-  above = try following_on(@gauge, Sample { time: interval.start, counter: old_count }, sample)
+  above = try following_on(@gauge, Sample { time: last.time, counter: old_count }, sample)
   Interval { ..above, change: :jumped, is_outage: true }
 }
 
 // A counter that goes back to where it was before a jump was probably stuck at a wrong count. The
 // tips since then may have fallen at any time, so the interval is an outage.
-fn Counter.undo_jump(self, interval: Interval, sample: Sample) -> Interval? {
-  proved require sample.counter < @gauge.counter_size and @time() < sample.time
+fn Counter.return_from_jump(self, interval: Interval, last: Sample, sample: Sample) -> Interval? {
+  proved require @last == last and last.time < sample.time and sample.counter < @gauge.counter_size
 
-  since = try following_on(@gauge, try @before_jump, sample)
+  before_jump = try @before_jump
+  if sample.counter == last.counter { return none }
+
+  since = try following_on(@gauge, before_jump, sample)
   if since.tips >= interval.tips { return none }
-  Interval { ..since, start: interval.start, change: :jumped, is_outage: true }
+  Interval { ..since, start: last.time, change: :jumped, is_outage: true }
+}
+
+// Whether an interval reached or passed a late reading's higher count. If so, some of its rain had
+// fallen by that reading, and nobody knows when that really was.
+fn Counter.reaches_late_count(self, interval: Interval, sample: Sample) -> Bool {
+  count = @late_count else return false
+  interval.change is :rolled_over or (interval.change is :advanced and sample.counter >= count)
+}
+
+// Makes a counted sample the last good one. `has_jumped` says whether it came by way of a held one,
+// which the corrected interval can't show. No line reads what another writes, so any order will do.
+fn Counter.move_on(edit self, last: Sample, sample: Sample, interval: Interval, has_jumped: Bool) {
+  proved require @last == last and last.time < sample.time and sample.counter < @gauge.counter_size
+  proved require if interval.is_restart() { sample.counter < last.counter }
+
+  (@last, @held, @held_in_a_row) = (sample, none, 0)
+
+  // A fall or a jump is remembered for as long as the counter stands still.
+  has_moved = sample.counter != last.counter
+  if has_moved {
+    @count_before_fall = if interval.is_restart() { last.counter } else { none }
+  }
+
+  if has_jumped { @before_jump = last } else if has_moved { @before_jump = none }
+
+  // A dispute or a late count only lasts for one interval.
+  is_disputable = interval.is_outage and not interval.may_miss_rain()
+  @outage = if is_disputable { Outage { from: last, tips: interval.tips } } else { none }
+  (@is_disputed, @late_count) = (false, none)
+  if sample.counter < last.counter { @last_hold_or_fall = sample.time }
 }

@@ -109,6 +109,13 @@ export fn Interval.is_gap(self) -> Bool {
 // Returns whether the counter fell, and wasn't taken to have rolled over.
 pub fn Interval.is_restart(self) -> Bool { @change is :restarted | :rolled_over_or_restarted }
 
+// Makes an outage of the interval that ends with `to`. A 0 on both sides then doesn't show that it
+// was dry.
+pub fn Interval.mark_as_outage(edit self, to: Sample) {
+  @is_outage = true
+  if @change is :unchanged and to.counter == 0 { @change = :unchanged_or_restarted }
+}
+
 // No interval holds more rain than this for each of its seconds.
 pub const most_micrometers_per_second = (fastest_tips_per_minute / 60 + 1) * deepest_tip
 
@@ -124,14 +131,8 @@ pub fn Gauge.is_outage(self, from: Sample, to: Sample) -> Bool {
   to.time - from.time > @max_silence
 }
 
-// Returns none if no believable rain would take the counter from one sample to the other. If the
-// first is disputed, the interval is an outage however brief it is.
-pub fn interval_between(
-  gauge: ValidGauge,
-  from: Sample,
-  to: Sample,
-  is_disputed: Bool = false,
-) -> Interval? {
+// Returns none if no believable rain would take the counter from one sample to the other.
+pub fn interval_between(gauge: ValidGauge, from: Sample, to: Sample) -> Interval? {
   require from.time < to.time
   require from.counter < gauge.counter_size and to.counter < gauge.counter_size
 
@@ -139,13 +140,22 @@ pub fn interval_between(
     interval.is_sound() and interval.start == from.time and interval.end == to.time
   }
 
-  is_outage = is_disputed or gauge.is_outage(from, to)
   most_tips = most_tips_in(gauge, to.time - from.time)
-  (change, tips) = explain(gauge, from.counter, to.counter, most_tips, is_outage)
+  (change, tips) = explain(gauge, from.counter, to.counter, most_tips)
   if tips > most_tips { return none }
 
   micrometers = tips * gauge.micrometers_per_tip
-  Interval { start: from.time, end: to.time, change, is_outage, tips, micrometers }
+  var interval = Interval {
+    start: from.time,
+    end: to.time,
+    change,
+    is_outage: false,
+    tips,
+    micrometers,
+  }
+
+  if gauge.is_outage(from, to) { interval.mark_as_outage(to) }
+  interval
 }
 
 // Returns none unless one sample follows on from the other: believable rain explains it with no
@@ -172,19 +182,11 @@ fn most_tips_in(gauge: ValidGauge, seconds: Int) -> Int {
   min(by_minute, by_day)
 }
 
-fn explain(
-  gauge: ValidGauge,
-  before: Int,
-  after: Int,
-  most_tips: Int,
-  is_outage: Bool,
-) -> (Change, Int) {
+fn explain(gauge: ValidGauge, before: Int, after: Int, most_tips: Int) -> (Change, Int) {
   require 0 <= before < gauge.counter_size and 0 <= after < gauge.counter_size
 
   if after > before { return (:advanced, after - before) }
-  if after == before {
-    return (if is_outage and after == 0 { :unchanged_or_restarted } else { :unchanged }, 0)
-  }
+  if after == before { return (:unchanged, 0) }
 
   tips_to_wrap = gauge.counter_size - before
   if tips_to_wrap + after > most_tips { return (:restarted, after) }
