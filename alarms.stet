@@ -2,11 +2,15 @@
 
 import bytes { Bytes }
 import ./gauge { Interval, Time }
-import ./history { announces }
-import ./window { Crossing, Period, Window }
+import ./history { alarms_due, already_reached, announces, as_alarms }
+import ./window { Period, Stretch, Window, holds_its_rain }
+
+// A period's rain has reached a threshold, and was below it at the reading before.
+pub data Crossing { length: Int, threshold: Int, rain: Stretch }
 
 // There's a window for each period, in order. One with no thresholds is followed too, since it may
-// be given some while a closed storm's rain is still inside it.
+// be given some while a closed storm's rain is still inside it. The thresholds in these windows are
+// the only ones that raise anything.
 pub type Alarms { windows: List<Window> }
 pub Alarms is Bytes
 
@@ -82,7 +86,18 @@ pub fn Alarms.set_thresholds(edit self, position: Int, thresholds: [Int]) -> Lis
   proved require @has_period(position)
 
   @windows[position].set_thresholds(thresholds)
-  @windows[position].reached()
+  thresholds_reached(@windows[position])
+}
+
+// Returns the thresholds that a period's rain is at or above.
+fn thresholds_reached(window: Window) -> List<Int> {
+  claim every history: [Interval], time: Time {
+    if window.reflects(history, time) { result == already_reached(window.period, history, time) }
+  } by {
+    holds_its_rain(window, history, time)
+  }
+
+  window.period.thresholds.filter(threshold => threshold <= window.micrometers)
 }
 
 // Takes in the interval that follows the last one, and returns the thresholds that it crosses.
@@ -127,8 +142,47 @@ pub fn Alarms.add(edit self, interval: Interval) -> List<Crossing> {
       }
     }
 
-    crossings.append(window.add(interval))
+    crossings.append(watch(edit window, interval))
   }
 
   crossings
+}
+
+// Slides one period to the end of an interval, and returns the thresholds that this crosses.
+fn watch(edit window: Window, interval: Interval) -> List<Crossing> {
+  spec period = old window.period
+
+  proved require interval.is_sound() and window.is_at(interval.start)
+  claim window.is_at(interval.end) and window.period == period
+  claim every history: [Interval] {
+    if (old window).reflects(history, interval.start) {
+      window.reflects(history + [interval], interval.end)
+        and as_alarms(result) == alarms_due(period, history, interval)
+    }
+  } by {
+    holds_its_rain(old window, history, interval.start)
+    holds_its_rain(window, history + [interval], interval.end)
+  }
+
+  // Rain that the period leaves out raises no alarm.
+  spec is_too_long = interval.end - interval.start > period.length
+  claim if is_too_long or (interval.is_outage and not period.counts_outages) { result.is_empty() }
+
+  // The thresholds that were just reached are announced, and no others.
+  claim result.map(crossing => crossing.threshold)
+    == period.thresholds.filter(depth => old window.micrometers < depth <= window.micrometers)
+  claim every crossing in result {
+    crossing.length == period.length
+      and crossing.rain.end == interval.end
+      and crossing.rain.micrometers == window.micrometers
+  }
+
+  before = window.micrometers
+  window.add(interval)
+  if window.micrometers <= before { return [] }
+
+  rain = window.rain(interval.end)
+  window.period.thresholds
+    .filter(threshold => before < threshold <= rain.micrometers)
+    .map(threshold => Crossing { length: window.period.length, threshold, rain })
 }

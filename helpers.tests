@@ -1,7 +1,7 @@
 // The settings and helpers that the test files share.
 
 import random
-import ./gauge { Gauge }
+import ./gauge { Change, Gauge, Interval }
 import ./raingauge { Network, Reading }
 import ./station { Settings, Update }
 import ./window { Period, Stretch }
@@ -101,4 +101,11 @@ pub fn news(updates: [Update]) -> List<Text> {
 pub fn any_reading(edit rng: random.Rng, sent: Int) -> (Int, Int) {
   time = 900 * max(0, sent + 1 - rng.below(2) * rng.below(6))
   (time, [0, 100, 300, 65_450][rng.below(4)] + 20 * rng.below(5))
+}
+
+// Rain between two times in minutes, in tips of a micrometer. Over ten minutes is an outage.
+pub fn shower(from: Int, to: Int, tips: Int) -> Interval {
+  change = if tips > 0 { Change.advanced } else { :unchanged }
+  is_outage = to - from > 10
+  Interval { start: from * 60, end: to * 60, change, is_outage, tips, micrometers: tips }
 }

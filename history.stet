@@ -4,9 +4,10 @@
 // Only claims use this module. It's slow and plain, and has to stay apart from the code that it
 // judges, or one slip would change both.
 
+import ./alarms { Crossing }
 import ./gauge { Interval, Time }
 import ./storm { Storm }
-import ./window { Crossing, Peak, Period, Stretch }
+import ./window { Peak, Period, Stretch }
 
 // The rain that a period holds when it ends at `end`. A short one holds none from an outage.
 pub spec fn rain_inside(period: Period, history: [Interval], end: Int) -> [Interval] {

@@ -2,12 +2,12 @@
 // and its storms.
 
 import bytes { Bytes }
-import ./alarms { Alarms, with_alarms }
+import ./alarms { Alarms, Crossing, with_alarms }
 import ./counter { Counter, Verdict, assumes_break, takes_in_once }
 import ./gauge { BadGauge, Gauge, Interval, Sample, Time }
 import ./history { already_reached, announces, storm_with, sums_up }
 import ./storm { Cutter, Ending, Storm }
-import ./window { Crossing, Period }
+import ./window { Period }
 
 // How to read one station, and what to watch for there.
 pub data Settings {

@@ -35,6 +35,8 @@ pub data Storm {
 type OpenStorm {
   start: Time,
   last_rain: Interval,
+  // One for each period, to find its peak. Their thresholds raise nothing, as with
+  // `Cutter.periods`.
   windows: List<Window>,
   may_have_begun_earlier: Bool,
   may_be_several: Bool = false,
@@ -107,13 +109,14 @@ fn OpenStorm.add(edit self, interval: Interval, dry_spell: Int) {
       }
     }
 
-    // These windows only find the storm's peaks. Alarms go by all of the station's rain.
-    _ = window.add(interval)
+    window.add(interval)
   }
 }
 
 pub type Cutter {
   pub readonly dry_spell: Int,
+  // Their thresholds raise nothing, since Alarms has its own. But saves hold them, and a restore
+  // compares them with those in Alarms and in the open storm, so all three have to stay the same.
   pub readonly periods: List<Period>,
   // How long the counter has stood still, up to the last interval's end. An interval that may have
   // hidden rain starts the count again, just as rain does.
@@ -216,7 +219,7 @@ pub fn Cutter.close_if_dry(edit self) -> Storm? {
   closed
 }
 
-// No summary depends on thresholds. This only keeps the old ones out of memory and out of saves.
+// No summary depends on thresholds. This only keeps the copies that saves hold up to date.
 pub fn Cutter.set_thresholds(edit self, position: Int, thresholds: [Int]) {
   proved require 0 <= position < @periods.size
   proved require if @open is some(storm) { storm.windows.size == @periods.size }

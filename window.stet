@@ -1,4 +1,5 @@
-// Slides a period along a storm or a station's whole record, and finds where it's wettest.
+// Slides a period along a storm or a station's whole record, and keeps the rain that's inside it.
+// storm.stet reads a window's peak, and alarms.stet compares its rain with the thresholds.
 //
 // Nobody knows when the tips between two readings fell, so a period counts them only while both
 // readings lie inside it. Nothing is spread or estimated, and so every depth is one that really
@@ -9,8 +10,7 @@ part proofs/window
 import bytes { Bytes }
 import ./gauge { Interval, Time, most_micrometers_per_second }
 import ./history {
-  alarms_due, already_reached, as_alarms, depth_at, depth_left_out, ends_by, is_peak_of, is_rain_of,
-  is_wettest, rain_inside,
+  depth_at, depth_left_out, ends_by, is_peak_of, is_rain_of, is_wettest, rain_inside,
 }
 
 // One length of sliding period.
@@ -39,15 +39,15 @@ pub data Peak {
   micrometers_left_out: Int,
 }
 
-// A period's rain has reached a threshold, and was below it at the reading before.
-pub data Crossing { length: Int, threshold: Int, rain: Stretch }
-
 pub type Window {
+  // A window goes by the period's length and `counts_outages`, and only carries its thresholds.
   pub readonly period: Period,
   // The rain that's inside the period now, oldest first.
   recent: Deque<Stretch> = Deque(),
   // The sum of `recent`.
-  micrometers: Int = 0,
+  pub readonly micrometers: Int = 0,
+  // Only a storm's windows are asked for these two. Those in Alarms keep them up as well, because
+  // saves hold them, and a restore refuses a window that has more rain than its `wettest`.
   wettest: Stretch? = none,
   micrometers_left_out: Int = 0,
 }
@@ -96,18 +96,16 @@ pub fn Window.new(period: Period) -> Window {
   Window { period }
 }
 
-// Slides the period to the end of the interval that follows the last one, and returns the
-// thresholds that this crosses.
-pub fn Window.add(edit self, interval: Interval) -> List<Crossing> {
+// Slides the period to the end of the interval that follows the last one.
+pub fn Window.add(edit self, interval: Interval) {
   proved require interval.is_sound() and @is_at(interval.start)
   claim @is_at(interval.end) and @period == old @period
   claim every history: [Interval] {
     if (old self).reflects(history, interval.start) {
       @reflects(history + [interval], interval.end)
-        and as_alarms(result) == alarms_due(@period, history, interval)
     }
   } by {
-    keeps_up(old self, interval, self, result, history)
+    keeps_up(old self, interval, self, history)
   }
 
   // The period holds just the rain that's wholly inside it, and a short one no outage's.
@@ -126,27 +124,19 @@ pub fn Window.add(edit self, interval: Interval) -> List<Crossing> {
   // The peak is the most that the period has held.
   claim (@wettest?.micrometers else 0) == max(old @wettest?.micrometers else 0, @micrometers)
 
-  // Rain that's left out is owned up to, and neither sets a peak nor raises an alarm.
+  // Rain that's left out is owned up to, and neither sets a peak nor adds to the period.
   claim @micrometers_left_out
     == old @micrometers_left_out + if is_left_out { interval.micrometers } else { 0 }
-  claim if is_left_out { @wettest == old @wettest and result.is_empty() }
-
-  // The thresholds that were just reached are announced, and no others.
-  claim result.map(crossing => crossing.threshold)
-    == @period.thresholds.filter(depth => old @micrometers < depth <= @micrometers)
-  claim every crossing in result {
-    crossing.length == @period.length
-      and crossing.rain.end == interval.end
-      and crossing.rain.micrometers == @micrometers
+  claim if is_left_out {
+    @wettest == old @wettest and @micrometers <= old @micrometers
   }
 
-  before = @micrometers
   @slide_to(interval.end)
 
-  if interval.tips == 0 { return [] }
+  if interval.tips == 0 { return }
   if not @period.can_count(interval) {
     @micrometers_left_out += interval.micrometers
-    return []
+    return
   }
 
   @recent.push_back(Stretch {
@@ -157,12 +147,14 @@ pub fn Window.add(edit self, interval: Interval) -> List<Crossing> {
 
   @micrometers += interval.micrometers
 
-  rain = Stretch { start: @recent[0].start, end: interval.end, micrometers: @micrometers }
-  if rain.micrometers > (@wettest?.micrometers else 0) { @wettest = rain }
+  if @micrometers > (@wettest?.micrometers else 0) { @wettest = @rain(interval.end) }
+}
 
-  @period.thresholds
-    .filter(threshold => before < threshold <= rain.micrometers)
-    .map(threshold => Crossing { length: @period.length, threshold, rain })
+// Returns all the rain that's inside the period, which ends at `end`.
+pub fn Window.rain(self, end: Time) -> Stretch {
+  proved require @micrometers > 0
+
+  Stretch { start: @recent[0].start, end, micrometers: @micrometers }
 }
 
 fn Window.slide_to(edit self, end: Time) {
@@ -202,15 +194,6 @@ pub fn Window.set_thresholds(edit self, thresholds: [Int]) {
   }
 
   @period.thresholds = thresholds
-}
-
-// Returns the thresholds that the period's rain is at or above.
-pub fn Window.reached(self) -> List<Int> {
-  claim every history: [Interval], time: Time {
-    if @reflects(history, time) { result == already_reached(@period, history, time) }
-  }
-
-  @period.thresholds.filter(threshold => threshold <= @micrometers)
 }
 
 pub fn Window.peak(self) -> Peak {

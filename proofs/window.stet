@@ -1,4 +1,5 @@
-// Shows that a window, which keeps only its recent rain, agrees with the storm's whole history.
+// Shows that a window, which keeps only its recent rain, agrees with all the intervals that it has
+// taken in, whether those are one storm's or a station's whole record.
 
 part of window
 
@@ -64,13 +65,7 @@ proof fn wettest_follows(
 }
 
 // A window that reflected a history still does once both have taken in the next interval.
-proof fn keeps_up(
-  before: Window,
-  interval: Interval,
-  after: Window,
-  crossings: [Crossing],
-  history: [Interval],
-) {
+proof fn keeps_up(before: Window, interval: Interval, after: Window, history: [Interval]) {
   spec period = before.period
   spec kept = before.recent.items().filter(rain => rain.start >= interval.end - period.length)
   spec is_counted = interval.tips > 0 and period.can_count(interval)
@@ -91,15 +86,8 @@ proof fn keeps_up(
     after.wettest == before.wettest
   }
 
-  require crossings.map(crossing => crossing.threshold)
-    == period.thresholds.filter(depth => before.micrometers < depth <= after.micrometers)
-  require every crossing in crossings {
-    crossing.length == period.length and after.holds(crossing.rain, interval.end)
-  }
-
   claim if before.reflects(history, interval.start) {
     after.reflects(history + [interval], interval.end)
-      and as_alarms(crossings) == alarms_due(period, history, interval)
   }
 
   if before.reflects(history, interval.start) {
@@ -110,6 +98,18 @@ proof fn keeps_up(
     prove after.recent.items() == stretches(rain_inside(period, history + [interval], interval.end))
     wettest_follows(period, history, interval, before.wettest, after.wettest)
   }
+}
+
+// A window that reflects a history holds what that history puts inside its period.
+pub proof fn holds_its_rain(window: Window, history: [Interval], time: Time) {
+  spec inside = rain_inside(window.period, history, time)
+
+  claim if window.reflects(history, time) {
+    window.micrometers == depth_at(window.period, history, time)
+      and if window.micrometers > 0 { window.rain(time).start == inside.first()?.start }
+  }
+
+  stretches_add_up(inside)
 }
 
 // Whether a stretch is all the rain that's in the window when it ends at `end`.

@@ -2,12 +2,13 @@
 // with the rain that really fell and with a slow, plain model.
 
 import random
+import ../alarms { Crossing }
 import ../gauge { Interval }
 import ../helpers { after_restart, network_of, usual_gauge }
 import ../raingauge { Reading }
 import ../station { Settings }
 import ../storm { Storm }
-import ../window { Crossing, Peak, Period, Stretch }
+import ../window { Peak, Period, Stretch }
 
 const minutes = 900
 const dry_spell = 2400
