@@ -11,7 +11,7 @@ pub data Crossing { length: Int, threshold: Int, rain: Stretch }
 // There's a window for each period, in order. One with no thresholds is followed too, since it may
 // be given some while a closed storm's rain is still inside it. The thresholds in these windows are
 // the only ones that raise anything.
-pub type Alarms { windows: List<Window> }
+pub data Alarms { windows: List<Window> }
 pub Alarms is Bytes
 
 pub spec fn Alarms.periods(self) -> [Period] { @windows.map(window => window.period) }
@@ -22,7 +22,7 @@ pub spec fn Alarms.is_at(self, time: Int) -> Bool {
 }
 
 // Whether the alarms are what counting these intervals, up to `time`, should have made them. That
-// leaves out a period with no thresholds, for which an older save lacks some rain.
+// leaves out a period with no thresholds, for which a save may lack some rain.
 pub spec fn Alarms.reflects(self, history: [Interval], time: Int) -> Bool {
   every window in @windows {
     window.period.thresholds.is_empty() or window.reflects(history, time)
@@ -36,47 +36,6 @@ pub spec fn Alarms.reflects_at(self, position: Int, history: [Interval], time: I
 
 pub fn Alarms.new(periods: [Period]) -> Alarms {
   Alarms { windows: periods.map(period => Window.new(period)) }
-}
-
-pub fn Alarms.follows(self, periods: [Period]) -> Bool {
-  claim result == (@periods() == periods)
-
-  @windows.size == periods.size and every i, window in @windows { window.period == periods[i] }
-}
-
-// The periods that an older save has windows for.
-pub spec fn with_alarms(periods: [Period]) -> [Period] {
-  periods.filter(period => period.thresholds.size > 0)
-}
-
-// Takes a spare window for each of the station's periods, and uses those that it has none for.
-pub fn Alarms.fill_in(edit self, take spares: List<Window>) {
-  spec periods = (old spares).map(window => window.period)
-  claim @periods() == periods
-  claim every time: Time {
-    if (old self).is_at(time) and every spare in old spares { spare.is_at(time) } { @is_at(time) }
-  }
-
-  claim if (old self).periods() == with_alarms(periods) {
-    every window in @windows {
-      window.period.thresholds.is_empty() or (old @windows).has(window)
-    }
-  }
-
-  var next = 0
-  for at, edit window in spares {
-    invariant if @periods() == with_alarms(periods) {
-      @periods()[next..] == with_alarms(periods[at..])
-        and every i in 0..at { periods[i].thresholds.is_empty() or @windows.has(spares[i]) }
-    }
-
-    if @windows.get(next) is some(own) and own.period == window.period {
-      window = copy own
-      next += 1
-    }
-  }
-
-  @windows = spares
 }
 
 pub fn Alarms.has_period(self, position: Int) -> Bool { 0 <= position < @windows.size }

@@ -81,6 +81,9 @@ pub Counter is Bytes {
 
 pub fn Counter.new(gauge: ValidGauge) -> Counter { Counter { gauge } }
 
+// From now on, a late reading's higher count is disregarded if it's dated up to this time.
+pub fn Counter.disregard_up_to(edit self, time: Time?) { @last_hold_or_fall = time }
+
 // Returns the interval that the sample ends, if it's counted.
 pub fn Counter.advance(edit self, sample: Sample) -> (Verdict, Interval?) {
   require sample.counter < @gauge.counter_size
@@ -128,10 +131,6 @@ pub fn Counter.advance(edit self, sample: Sample) -> (Verdict, Interval?) {
   @move_on(last, sample, interval, has_jumped: explained.change is :jumped)
   (:counted, interval)
 }
-
-// A save of the first version doesn't say when a reading was last held or fell, so any reading up
-// to its newest may be a repeat.
-pub fn Counter.assume_break(edit self) { @last_hold_or_fall = (@held else @last)?.time }
 
 // Notes a sample that shows more rain in the latest outage than the count at its end did, as when
 // that count was stale.

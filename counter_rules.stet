@@ -307,15 +307,6 @@ pub spec fn remembers_late_count(
     }
 }
 
-// No reading that had come in before a save of the first version can be a late one with a higher
-// count afterward, and nothing else changes.
-pub spec fn assumes_break(saved: Counter, restored: Counter) -> Bool {
-  restored == Counter { ..saved, last_hold_or_fall: restored.last_hold_or_fall }
-    and every time: Time {
-      saved.has_reached(time) == (time <= (restored.last_hold_or_fall else -1))
-    }
-}
-
 // The verdict says what became of the reading, and only a good one is counted from next time.
 pub spec fn keeps_its_place(
   before: Counter,
@@ -342,5 +333,13 @@ pub spec fn keeps_its_place(
     :conflicting =>
       not is_new and newest is some(known) and known.time == sample.time and known != sample
     :late => newest is some(known) and sample.time < known.time
+  }
+}
+
+// No reading that had come in can be a late one with a higher count afterward, and nothing else
+// changes.
+pub spec fn disregards_the_past(before: Counter, after: Counter) -> Bool {
+  after == Counter { ..before, last_hold_or_fall: after.last_hold_or_fall } and every time: Time {
+    before.has_reached(time) == (time <= (after.last_hold_or_fall else -1))
   }
 }

@@ -14,7 +14,7 @@ import crc { crc32, crc32_of, crc32_shows_change }
 const magic: [u8] = "RAINSAVE"
 
 // Raise this whenever a saved type changes, so that an older build doesn't call the save damaged,
-// and go on reading the older versions.
+// and go on reading the earlier versions, which earlier_saves.stet lists.
 const version: u32 = 2
 
 const header_size = 20
@@ -30,7 +30,7 @@ pub type BadSave =
   | already_added(u64)
 
 pub fn wrap(contents: [u8]) -> List<u8> {
-  claim is_intact(result) and contents_of(result) == contents and not is_first_version(result)
+  claim is_intact(result) and contents_of(result) == contents and not is_version_1(result)
 
   var save = copy magic
   save.put_le32(version)
@@ -57,7 +57,7 @@ pub fn unwrap(save: [u8]) -> [u8] fails BadSave {
   save[header_size..end]
 }
 
-pub fn is_first_version(save: [u8]) -> Bool { save.le32(8) == 1 }
+pub fn is_version_1(save: [u8]) -> Bool { save.le32(8) == 1 }
 
 pub spec fn is_intact(save: [u8]) -> Bool {
   spec end = save.size - 4

@@ -7,10 +7,10 @@ test "the layout is the same on every machine" {
   expect codec.hex(wrap("mm")) == "5241494e534156450200000002000000000000006d6d914ffd5a"
 }
 
-test "the first version is still read, and is told from this one" {
+test "version 1 is still read, and is told from this one" {
   first =
     codec.from_hex("5241494e534156450100000002000000000000006d6d4a6a9c26") else panic("it's hex")
-  expect unwrap(first) == "mm" and is_first_version(first) and not is_first_version(wrap("mm"))
+  expect unwrap(first) == "mm" and is_version_1(first) and not is_version_1(wrap("mm"))
 }
 
 test "a save whose version is changed to the other known one is damaged" {

@@ -11,12 +11,12 @@ import ./counter {
   counts_in_full, is_faithful, keeps_its_place, remembers_fall, remembers_jump,
   remembers_late_count, remembers_outage, settles_doubt, shuts_out_garbage,
 }
-import ./envelope { BadSave, contents_of, is_first_version, is_intact, is_other_version }
+import ./envelope { BadSave, contents_of, is_version_1, is_intact, is_other_version }
 import ./gauge { Gauge, Sample, Time, latest_time }
 import ./station {
   BadStation, BadThresholds, Settings, Station, Update, carries_on, cuts_at_dry_spells,
-  hands_over_storm, ignores_repeats, is_allowed, keeps_its_storm, raises_alarms, records_history,
-  shows_open_storm, starts_afresh, swaps_thresholds,
+  hands_over_storm, ignores_repeats, is_allowed, keeps_its_storm, mend_all, raises_alarms,
+  records_history, shows_open_storm, starts_afresh, swaps_thresholds,
 }
 import ./storm { Ending, Storm }
 
@@ -234,7 +234,7 @@ spec fn is_silent(station: Station, now: Int) -> Bool {
 // Returns every station's number, settings and state, as bytes that `restore` takes, in any process
 // on any machine. It changes nothing, and closes no storm.
 export fn Network.save(self) -> List<u8> {
-  claim is_save_of(result, self) and not is_first_version(result)
+  claim is_save_of(result, self) and not is_version_1(result)
 
   envelope.wrap(bytes.encode(self))
 }
@@ -245,7 +245,7 @@ export fn Network.save_station(self, id: u64) -> List<u8> fails UnknownStation {
   claim if succeeds {
     any alone: Network {
       is_save_of(result, alone)
-        and not is_first_version(result)
+        and not is_version_1(result)
         and alone.stations.size == 1
         and identical(alone.stations.get(id), @stations.get(id))
     }
@@ -285,7 +285,7 @@ export fn Network.restore(edit self, save: [u8]) -> List<u64> fails BadSave {
         result.size == saved.stations.size and every id, station in saved.stations {
           result.has(id)
             and @stations.get(id) is some(added)
-            and carries_on(station, added, is_first_version(save))
+            and carries_on(station, added, is_version_1(save))
         }
       } else {
         fails BadSave.already_added(id) and is_lowest_in_both(id, saved, old self)
@@ -297,21 +297,21 @@ export fn Network.restore(edit self, save: [u8]) -> List<u64> fails BadSave {
   ids = restored.stations.keys().sorted()
   if ids.first_where(id => @stations.has(id)) is some(id) { fail :already_added(id) }
 
-  is_first = is_first_version(save)
+  was_version_1 = is_version_1(save)
   prove every saved: Station, read_back: Station, added: Station {
-    if read_back == saved and carries_on(read_back, added, is_first) {
-      carries_on(saved, added, is_first)
+    if read_back == saved and carries_on(read_back, added, was_version_1) {
+      carries_on(saved, added, was_version_1)
     }
   }
 
   spec read_back = restored
-  restored.bring_up_to_date(is_first)
+  mend_all(edit restored.stations, was_version_1)
   prove every saved: Network {
     if is_save_of(save, saved) {
       every id, station in saved.stations {
         read_back.stations.get(id) == station
           and restored.stations.get(id) is some(added)
-          and carries_on(station, added, is_first)
+          and carries_on(station, added, was_version_1)
       }
     }
   }
@@ -341,19 +341,6 @@ fn Network.add_all(edit self, take saved: Map<u64, Station>) {
 
     @stations[id] = station
   }
-}
-
-fn Network.bring_up_to_date(edit self, is_first: Bool) {
-  claim @stations.size == (old @stations).size and @follows_every_period()
-  claim every id: u64 {
-    if (old @stations).get(id) is some(before) {
-      @stations.get(id) is some(after) and carries_on(before, after, is_first)
-    } else {
-      not @stations.has(id)
-    }
-  }
-
-  for _, edit station in @stations { station.bring_up_to_date(is_first) }
 }
 
 spec fn is_save_of(save: [u8], network: Network) -> Bool {

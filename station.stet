@@ -1,13 +1,15 @@
 // Puts one station's readings through its counter, and the rain that they show into its alarms
 // and its storms.
 
+part earlier_saves
+
 import bytes { Bytes }
-import ./alarms { Alarms, Crossing, with_alarms }
-import ./counter { Counter, Verdict, assumes_break, takes_in_once }
+import ./alarms { Alarms, Crossing }
+import ./counter { Counter, Verdict, disregards_the_past, takes_in_once }
 import ./gauge { BadGauge, Gauge, Interval, Sample, Time }
 import ./history { already_reached, announces, storm_with, sums_up }
 import ./storm { Cutter, Ending, Storm }
-import ./window { Period }
+import ./window { Period, Window }
 
 // How to read one station, and what to watch for there.
 pub data Settings {
@@ -48,21 +50,19 @@ pub data Update {
   closed: Storm? = none,
 }
 
-// A save from before thresholds could be changed: the time of its last good reading, and whether it
-// may have left out some of each period's rain.
-pub data OlderSave { time: Time, lacks_rain: List<Bool> }
-
 pub type Station {
   pub readonly counter: Counter,
   pub readonly cutter: Cutter,
   pub readonly alarms: Alarms,
-  pub readonly older_save: OlderSave? = none,
+  // Only a station from a save with fixed thresholds has any.
+  pub readonly missing_rain: MissingRain? = none,
 }
   // A restore tests these, and the claims on the types inside, so even a forged station meets them.
   claim @cutter.is_at(@counter.time())
   claim @alarms.is_at(@counter.time())
 
-pub Station is Bytes
+// Saves know this field by its earlier name.
+pub Station is Bytes { missing_rain as "older_save" }
 
 // Whether the open storm is the one that these intervals make.
 spec fn Station.storm_reflects(self, history: [Interval]) -> Bool {
@@ -79,15 +79,8 @@ spec fn Station.period_reflects(self, position: Int, history: [Interval]) -> Boo
   @alarms.reflects_at(position, history, @counter.time())
 }
 
-// This is true of every station in a network, but not of each one in an older save.
+// This is true of every station in a network, but not of each one in a save.
 pub spec fn Station.follows_every_period(self) -> Bool { @alarms.periods() == @cutter.periods }
-
-// The time that the last good reading has to reach before a period can be given thresholds.
-pub spec fn Station.waits_until(self, position: Int) -> Int? {
-  older = try @older_save
-  period = try @cutter.periods.get(position)
-  if older.lacks_rain.get(position) == true { older.time + period.length } else { none }
-}
 
 pub fn Station.new(settings: Settings) -> Station fails BadStation {
   if settings.gauge.problem() is some(field) { fail :gauge(field) }
@@ -113,39 +106,13 @@ pub fn Station.push(edit self, sample: Sample) -> Update {
 
 pub fn Station.set_thresholds(edit self, position: Int, thresholds: [Int]) -> List<Int>
     fails BadThresholds {
-  // The two only disagree in an older save, before `bring_up_to_date`.
+  // The two only disagree in a save, before `mend`.
   if not (@alarms.has_period(position) and position < @cutter.periods.size) { fail :unknown_period }
   if thresholds.find_where(depth => depth < 1) is some(index) { fail :threshold(index) }
   if not thresholds.is_empty() and @may_lack_rain(position) { fail :missing_rain }
 
   @cutter.set_thresholds(position, thresholds)
   @alarms.set_thresholds(position, thresholds)
-}
-
-// Whether rain that an older save left out could still be inside a period.
-fn Station.may_lack_rain(self, position: Int) -> Bool {
-  proved require 0 <= position < @cutter.periods.size
-
-  @older_save is some(older)
-    and older.lacks_rain.get(position) == true
-    and @counter.last is some(last)
-    and last.time - older.time < @cutter.periods[position].length
-}
-
-// Fills in what an earlier build didn't save.
-pub fn Station.bring_up_to_date(edit self, is_first_version: Bool) {
-  claim carries_on(old self, self, is_first_version)
-
-  if is_first_version { @counter.assume_break() }
-  if @alarms.follows(@cutter.periods) { return }
-
-  // An older save has no alarms for a period with no thresholds, so it starts from the open storm's
-  // rain. That's all of it, unless the period can reach back past a dry spell.
-  @alarms.fill_in(@cutter.windows())
-  lacks_rain = @cutter.periods.map(
-    period => period.thresholds.is_empty() and period.length > @cutter.dry_spell
-  )
-  @older_save = @counter.last.map(last => OlderSave { time: last.time, lacks_rain })
 }
 
 // The ranges that the header gives, written out again so that they don't come from the checks.
@@ -170,7 +137,7 @@ pub spec fn is_allowed(settings: Settings) -> Bool {
 pub spec fn starts_afresh(station: Station, settings: Settings) -> Bool {
   station.counter.gauge == settings.gauge
     and station.counter.last is none
-    and station.older_save is none
+    and station.missing_rain is none
     and station.cutter.dry_spell == settings.dry_spell
     and station.cutter.periods == settings.periods
     and station.cutter.dry_seconds == 0
@@ -263,7 +230,7 @@ pub spec fn raises_alarms(before: Station, after: Station, update: Update) -> Bo
     update.crossings.is_empty() and identical(after.alarms, before.alarms)
   })
     and after.alarms.periods() == before.alarms.periods()
-    and after.older_save == before.older_save
+    and after.missing_rain == before.missing_rain
     and (every position: Int, history: [Interval] {
       if before.period_reflects(position, history) and update.interval is some(interval) {
         after.period_reflects(position, history + [interval])
@@ -312,7 +279,7 @@ pub spec fn swaps_thresholds(
   reached: [Int],
 ) -> Bool {
   identical(after.counter, before.counter)
-    and after.older_save == before.older_save
+    and after.missing_rain == before.missing_rain
     and has_new_thresholds(before.cutter.periods, position, thresholds, after.cutter.periods)
     and has_new_thresholds(before.alarms.periods(), position, thresholds, after.alarms.periods())
     and (every at: Int, history: [Interval] {
@@ -349,46 +316,6 @@ pub spec fn keeps_its_storm(before: Station, after: Station) -> Bool {
     and every history: [Interval] {
       if before.storm_reflects(history) { after.storm_reflects(history) }
     }
-}
-
-// A station is restored just as it was saved, but one of the first version gains a time up to which
-// late readings are disregarded. One from an older save may also gain alarms for its periods with
-// no thresholds, and keeps those that it had.
-pub spec fn carries_on(saved: Station, restored: Station, is_first_version: Bool) -> Bool {
-  restored.follows_every_period()
-    and (if saved.follows_every_period() {
-      restored.alarms == saved.alarms and (is_first_version or restored == saved)
-    })
-    and (if is_first_version {
-      assumes_break(saved.counter, restored.counter)
-    } else {
-      restored.counter == saved.counter
-    })
-    and restored.cutter == saved.cutter
-    and (if saved.follows_every_period() {
-      restored.older_save == saved.older_save
-    } else {
-      waits_for_rain(restored)
-    })
-    and if saved.alarms.periods() == with_alarms(saved.cutter.periods) {
-      every history: [Interval] {
-        if saved.alarms_reflect(history) { restored.alarms_reflect(history) }
-      }
-    }
-}
-
-// Just the periods that have no thresholds and are longer than the dry spell have to wait, each for
-// its own length from the last good reading, if there has been one.
-spec fn waits_for_rain(restored: Station) -> Bool {
-  every position, period in restored.cutter.periods {
-    if restored.counter.last is some(last)
-        and period.thresholds.size == 0
-        and period.length > restored.cutter.dry_spell {
-      restored.waits_until(position) == last.time + period.length
-    } else {
-      restored.waits_until(position) is none
-    }
-  }
 }
 
 // A restored station equals the saved one, so the rules above go on from the same histories.

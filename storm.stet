@@ -32,12 +32,12 @@ pub data Storm {
   may_be_several: Bool,
 }
 
-type OpenStorm {
+pub type OpenStorm {
   start: Time,
   last_rain: Interval,
   // One for each period, to find its peak. Their thresholds raise nothing, as with
   // `Cutter.periods`.
-  windows: List<Window>,
+  pub readonly windows: List<Window>,
   may_have_begun_earlier: Bool,
   may_be_several: Bool = false,
   tips: Int = 0,
@@ -121,7 +121,7 @@ pub type Cutter {
   // How long the counter has stood still, up to the last interval's end. An interval that may have
   // hidden rain starts the count again, just as rain does.
   pub readonly dry_seconds: Int = 0,
-  open: OpenStorm? = none,
+  pub readonly open: OpenStorm? = none,
 }
 
 pub Cutter is Bytes
@@ -226,12 +226,6 @@ pub fn Cutter.set_thresholds(edit self, position: Int, thresholds: [Int]) {
 
   @periods[position].thresholds = thresholds
   if edit @open is some(storm) { storm.windows[position].set_thresholds(thresholds) }
-}
-
-// Returns a window for each period, with just the open storm's rain, if there's any.
-pub fn Cutter.windows(self) -> List<Window> {
-  storm = @open else return @periods.map(period => Window.new(period))
-  storm.windows
 }
 
 // Describes the storm that's open, if there is one.

@@ -45,7 +45,7 @@ test "a save of version 1 still restores" {
   expect restored_network(version_1_eventful).save() == eventful_network().save()
 }
 
-test "an older save's station goes on, and its alarms still count a closed storm" {
+test "a station saved with fixed thresholds goes on, and its alarms still count a closed storm" {
   var restored = restored_network(fixed_thresholds_open_storm, [1, 2])
   var unbroken = unbroken_network()
   update = report(edit restored, time_of("10:45"), 4180)
@@ -55,12 +55,12 @@ test "an older save's station goes on, and its alarms still count a closed storm
     == report(edit unbroken, time_of("16:45"), 4180)
 }
 
-test "an older save's station that has had no rain is just like a new one" {
+test "a station saved with fixed thresholds and no rain is just like a new one" {
   expect restored_network(fixed_thresholds_open_storm, [1, 2]).save_station(2)
     == unbroken_network().save_station(2)
 }
 
-test "an older save's periods keep their positions, and have their rain when given thresholds" {
+test "periods saved with fixed thresholds keep their positions and their rain" {
   var network = restored_network(fixed_thresholds_open_storm, [1, 2])
   expect network.set_thresholds(1, 0, [20_000, 20_001]) == [20_000]
   expect network.set_thresholds(1, 1, [80_000, 80_001]) == [80_000]
@@ -70,7 +70,7 @@ test "an older save's periods keep their positions, and have their rain when giv
     == [(1800, 20_001), (43_200, 80_001)]
 }
 
-test "a period that had no thresholds waits for the storms that closed before an older save" {
+test "a period that had no thresholds waits for the storms that closed before the save" {
   var network = restored_network(fixed_thresholds_open_storm, [1, 2])
   expect report(edit network, time_of("16:30"), 4160).closed?.micrometers == 20_000
 
@@ -79,7 +79,7 @@ test "a period that had no thresholds waits for the storms that closed before an
   expect network.set_thresholds(2, 2, [20_000]).is_empty()
 }
 
-test "a period that may lack rain gets no thresholds until a whole length after an older save" {
+test "a period that may lack rain gets no thresholds until a whole length after the save" {
   var network = restored_network(fixed_thresholds_closed_storm)
   before = network.save()
   expect network.set_thresholds(1, 2, [100_000, 50_000]) fails :missing_rain
@@ -111,11 +111,11 @@ test "a save from once thresholds could be changed is trusted" {
     and (alarm.rain.micrometers, alarm.rain.start) == (110_000, 0)
 }
 
-// The types that the first version saved.
-data FirstNetwork is Bytes { stations: Map<u64, FirstStation> }
-data FirstStation { counter: FirstCounter, cutter: Cutter, alarms: Alarms }
+// The types that version 1 saved.
+data Version1Network is Bytes { stations: Map<u64, Version1Station> }
+data Version1Station { counter: Version1Counter, cutter: Cutter, alarms: Alarms }
 
-data FirstCounter {
+data Version1Counter {
   gauge: Gauge,
   last: Sample?,
   suspect: Sample?,
@@ -125,10 +125,10 @@ data FirstCounter {
   is_disputed: Bool,
 }
 
-// Returns a network that has restored a save of the first version, with these as station 1.
-fn from_first_version(station: Station, alarms: Alarms) -> Network {
+// Returns a network that has restored a save of version 1, with these as station 1.
+fn from_version_1(station: Station, alarms: Alarms) -> Network {
   now = station.counter
-  counter = FirstCounter {
+  counter = Version1Counter {
     gauge: now.gauge,
     last: now.last,
     suspect: now.held,
@@ -138,8 +138,8 @@ fn from_first_version(station: Station, alarms: Alarms) -> Network {
     is_disputed: now.is_disputed,
   }
 
-  first = FirstStation { counter, cutter: station.cutter, alarms }
-  contents = bytes.encode(FirstNetwork { stations: Map.of_pairs([(u64(1), first)]) })
+  saved = Version1Station { counter, cutter: station.cutter, alarms }
+  contents = bytes.encode(Version1Network { stations: Map.of_pairs([(u64(1), saved)]) })
   var save = concat(["RAINSAVE", u32(1).le_bytes(), u64(contents.size).le_bytes(), contents])
   save.put_le32(crc32(0, save))
 
@@ -157,7 +157,7 @@ test "a reading that an earlier build counted or held changes nothing either" (s
     }
   }
 
-  var network = from_first_version(station, station.alarms)
+  var network = from_version_1(station, station.alarms)
   before = network.save()
   for reading in taken { expect network.push(reading, reading.time).interval is none }
   expect network.save() == before
@@ -169,7 +169,7 @@ test "a save of version 1 remembers no jump, and one of version 2 does" {
     _ = station.push(Sample { time, counter })
   }
 
-  var earlier = from_first_version(station, station.alarms)
+  var earlier = from_version_1(station, station.alarms)
   update = report(edit earlier, time_of("0:45"), 100)
   expect update.interval is some(rollover)
     and (rollover.change, rollover.tips, rollover.is_outage) == (:rolled_over, 101, false)
@@ -186,7 +186,7 @@ test "a save of version 1 remembers no jump, and one of version 2 does" {
     and (jump.change, jump.tips, jump.is_outage) == (:jumped, 0, true)
 }
 
-test "after a save of the first version, a late reading counts if it's newer than the save" {
+test "after a save of version 1, a late reading counts if it's newer than the save" {
   var network = restored_network(fixed_thresholds_open_storm, [1, 2])
   _ = report(edit network, time_of("10:45"), 4160)
   (time, is_outage) = each(("10:30", false), ("10:31", true))
@@ -200,7 +200,7 @@ fn next_sample(edit rng: random.Rng, last: Sample) -> Sample {
   Sample { time: last.time + 900 * quarters, counter: last.counter + rng.below(2) * rng.below(40) }
 }
 
-test "a change at an older save's station goes by all the rain, or waits until it can" (seed: u64) {
+test "after a save with fixed thresholds, a change goes by all the rain, or waits" (seed: u64) {
   var rng = random.new(seed)
   periods = List.filled_by(4, _ => Period {
     length: [3600, 21_600, 21_601, 22_500, 43_200, Int.max_value()][rng.below(6)],
@@ -209,15 +209,15 @@ test "a change at an older save's station goes by all the rain, or waits until i
   })
 
   var unbroken = Station.new(Settings { ..monsoon_settings, periods })
-  var older_alarms = Alarms.new(periods.filter(period => period.thresholds.size > 0))
+  var fixed_alarms = Alarms.new(periods.filter(period => period.thresholds.size > 0))
   var sample = Sample { time: 0, counter: 4000 }
   for _ in 0..rng.below(12) {
     sample = next_sample(edit rng, sample)
-    if unbroken.push(sample).interval is some(interval) { _ = older_alarms.add(interval) }
+    if unbroken.push(sample).interval is some(interval) { _ = fixed_alarms.add(interval) }
   }
 
   saved_at = unbroken.counter.last?.time
-  var network = from_first_version(unbroken, older_alarms)
+  var network = from_version_1(unbroken, fixed_alarms)
   for step in 0..20 {
     if rng.below(4) == 0 { network = after_restart(network) }
     if step > 0 {

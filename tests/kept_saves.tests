@@ -1,5 +1,5 @@
-// Saves that real builds wrote, oldest kind first. Keep their bytes as they are, since a daemon's
-// state file has to outlast an upgrade.
+// Saves that real builds wrote, of each kind that earlier_saves.stet lists. Keep their bytes as
+// they are, since a daemon's state file has to outlast an upgrade.
 
 import codec
 import ../helpers { feed, monsoon_settings, network_of }
