@@ -38,11 +38,9 @@ pub fn Alarms.new(periods: [Period]) -> Alarms {
   Alarms { windows: periods.map(period => Window.new(period)) }
 }
 
-pub fn Alarms.has_period(self, position: Int) -> Bool { 0 <= position < @windows.size }
-
 // Replaces one period's thresholds, and returns the new ones that its rain has already reached.
 pub fn Alarms.set_thresholds(edit self, position: Int, thresholds: [Int]) -> List<Int> {
-  proved require @has_period(position)
+  proved require 0 <= position < @windows.size
 
   @windows[position].set_thresholds(thresholds)
   thresholds_reached(@windows[position])

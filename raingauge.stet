@@ -35,58 +35,54 @@ pub type Refusal =
 
 pub data UnknownStation { id: u64 }
 
+// What a save holds. An earlier build's may need mending before its stations can join a network.
+data State is Bytes { stations: Map<u64, Station> }
+
 // Any number of stations, each with its own settings.
-pub type Network { stations: Map<u64, Station> }
-  // So the save of a network that these calls made is restored with no change at all.
-  claim every pub method {
-    if (old self).follows_every_period() { @follows_every_period() }
-  }
-
-Network is Bytes
-
-spec fn Network.follows_every_period(self) -> Bool {
-  every _, station in @stations { station.follows_every_period() }
-}
+pub type Network { state: State }
+  claim every _, station in @state.stations { station.follows_every_period() }
 
 // The tips in a station's open storm.
 spec fn Network.open_tips(self, id: u64) -> Int {
-  if @stations.get(id) is some(station) { station.cutter.open_tips() } else { 0 }
+  if @state.stations.get(id) is some(station) { station.cutter.open_tips() } else { 0 }
 }
 
 spec fn Network.differs_only_at(self, before: Network, id: u64) -> Bool {
   every other: u64 {
-    other == id or identical(@stations.get(other), before.stations.get(other))
+    other == id or identical(@state.stations.get(other), before.state.stations.get(other))
   }
 }
 
 export fn Network.new() -> Network {
-  claim result.stations.is_empty() and result.follows_every_period()
+  claim result.state.stations.is_empty()
 
-  Network { stations: Map() }
+  Network { state: State { stations: Map() } }
 }
 
 // Begins to follow a station. The settings are copied, and a failure changes nothing.
 export fn Network.add_station(edit self, id: u64, settings: Settings) fails BadStation {
   claim @differs_only_at(old self, id) and @open_tips(id) == (old self).open_tips(id)
   claim if fails { identical(self, old self) }
-  claim succeeds == (not (old @stations).has(id) and is_allowed(settings))
+  claim succeeds == (not (old @state.stations).has(id) and is_allowed(settings))
   claim if succeeds {
-    @stations.get(id) is some(station) and starts_afresh(station, settings)
+    @state.stations.get(id) is some(station) and starts_afresh(station, settings)
   }
 
-  if @stations.has(id) { fail :already_added }
-  @stations[id] = Station.new(settings)
+  if @state.stations.has(id) { fail :already_added }
+  @state.stations[id] = Station.new(settings)
 }
 
 // Stops following a station, and returns its open storm, if it has one, so that no rain is lost.
 // Before the daemon exits, either save the network or call this for each station.
 export fn Network.remove_station(edit self, id: u64) -> Storm? fails UnknownStation {
-  claim @differs_only_at(old self, id) and not @stations.has(id)
-  claim succeeds == (old @stations).has(id)
+  claim @differs_only_at(old self, id) and not @state.stations.has(id)
+  claim succeeds == (old @state.stations).has(id)
   claim if succeeds { (result?.tips else 0) == (old self).open_tips(id) }
-  claim if succeeds { shows_open_storm((old @stations)[id], result, :cut_short) }
+  claim if succeeds {
+    shows_open_storm((old @state.stations)[id], result, :cut_short)
+  }
 
-  station = @stations.swap_remove(id) else fail UnknownStation { id }
+  station = @state.stations.swap_remove(id) else fail UnknownStation { id }
   station.cutter.summary(:cut_short)
 }
 
@@ -98,11 +94,13 @@ export fn Network.set_thresholds(edit self, id: u64, position: Int, thresholds: 
     fails BadThresholds {
   claim terminates
   claim @differs_only_at(old self, id)
-  claim if fails { identical(@stations.get(id), (old @stations).get(id)) }
+  claim if fails {
+    identical(@state.stations.get(id), (old @state.stations).get(id))
+  }
 
   // It's refused for the first reason that applies, and for no other.
-  claim if not (old @stations).has(id) { fails BadThresholds.unknown_station }
-  claim if (old @stations).get(id) is some(before) and before.follows_every_period() {
+  claim if not (old @state.stations).has(id) { fails BadThresholds.unknown_station }
+  claim if (old @state.stations).get(id) is some(before) {
     if not 0 <= position < before.cutter.periods.size {
       fails BadThresholds.unknown_period
     } else if thresholds.find_where(depth => depth <= 0) is some(first) {
@@ -117,8 +115,8 @@ export fn Network.set_thresholds(edit self, id: u64, position: Int, thresholds: 
   }
 
   claim if succeeds {
-    (old @stations).get(id) is some(before)
-      and @stations.get(id) is some(after)
+    (old @state.stations).get(id) is some(before)
+      and @state.stations.get(id) is some(after)
       and swaps_thresholds(before, position, thresholds, after, result)
       and keeps_its_storm(before, after)
       and every ending: Ending {
@@ -126,16 +124,16 @@ export fn Network.set_thresholds(edit self, id: u64, position: Int, thresholds: 
       }
   }
 
-  edit station = @stations.get(id) else fail :unknown_station
+  edit station = @state.stations.get(id) else fail :unknown_station
   station.set_thresholds(position, thresholds)
 }
 
 // Returns the station's open storm as it stands, if it has one.
 export fn Network.open_storm(self, id: u64) -> Storm? fails UnknownStation {
-  claim succeeds == @stations.has(id)
-  claim if succeeds { shows_open_storm(@stations[id], result, :still_open) }
+  claim succeeds == @state.stations.has(id)
+  claim if succeeds { shows_open_storm(@state.stations[id], result, :still_open) }
 
-  station = @stations.get(id) else fail UnknownStation { id }
+  station = @state.stations.get(id) else fail UnknownStation { id }
   station.cutter.summary(:still_open)
 }
 
@@ -147,9 +145,13 @@ export fn Network.push(edit self, reading: Reading, now: Int) -> Update fails Re
 
   spec id = reading.station
   claim @differs_only_at(old self, id)
-  claim if fails { identical(@stations.get(id), (old @stations).get(id)) }
+  claim if fails {
+    identical(@state.stations.get(id), (old @state.stations).get(id))
+  }
+
   claim succeeds
-    == ((old @stations).get(id) is some(known) and is_in_range(known.counter.gauge, reading, now))
+    == ((old @state.stations).get(id) is some(known)
+      and is_in_range(known.counter.gauge, reading, now))
 
   // Every accepted tip counts in exactly one storm.
   claim if succeeds {
@@ -159,8 +161,8 @@ export fn Network.push(edit self, reading: Reading, now: Int) -> Update fails Re
 
   claim if succeeds {
     spec sample = Sample { time: reading.time, counter: reading.counter }
-    (old @stations).get(id) is some(before)
-      and @stations.get(id) is some(after)
+    (old @state.stations).get(id) is some(before)
+      and @state.stations.get(id) is some(after)
       and ignores_repeats(before, sample, after, result)
       and cuts_at_dry_spells(before, reading.counter, after, result)
       and records_history(before, after, result)
@@ -168,13 +170,13 @@ export fn Network.push(edit self, reading: Reading, now: Int) -> Update fails Re
       and hands_over_storm(before, result)
   }
 
-  claim if succeeds and (old @stations).get(id) is some(before) {
+  claim if succeeds and (old @state.stations).get(id) is some(before) {
     spec sample = Sample { time: reading.time, counter: reading.counter }
     counts_in_full(before.counter, sample, result.interval)
       and settles_doubt(before.counter, sample, result.interval)
       and shuts_out_garbage(before.counter, sample, result.interval)
       and (result.verdict is :counted) == (result.interval is not none)
-      and @stations.get(id) is some(after)
+      and @state.stations.get(id) is some(after)
       and keeps_its_place(before.counter, sample, after.counter, result.verdict)
       and remembers_fall(before.counter, sample, after.counter, result.interval)
       and remembers_jump(before.counter, sample, after.counter, result.interval)
@@ -183,7 +185,7 @@ export fn Network.push(edit self, reading: Reading, now: Int) -> Update fails Re
       and if result.interval is some(interval) { is_faithful(before.counter, sample, interval) }
   }
 
-  edit station = @stations.get(reading.station) else fail :unknown_station
+  edit station = @state.stations.get(reading.station) else fail :unknown_station
   time = Time.of(reading.time) else fail :time_out_of_range
   if time - station.counter.gauge.max_clock_lead > now { fail :time_in_future }
   if not 0 <= reading.counter < station.counter.gauge.counter_size { fail :counter_out_of_range }
@@ -206,19 +208,19 @@ pub data Silence {
 // Returns the stations that are in an outage at `now`, in no particular order. A gap is only
 // reported once it's over, so call this on a timer to hear of those that are under way.
 export fn Network.silent_stations(self, now: Int) -> List<Silence> {
-  claim every id, station in @stations {
+  claim every id, station in @state.stations {
     if is_silent(station, now) {
       result.has(Silence { station: id, since: station.counter.last?.time })
     }
   }
 
   claim every silence in result {
-    @stations.get(silence.station) is some(station)
+    @state.stations.get(silence.station) is some(station)
       and is_silent(station, now)
       and silence.since == station.counter.last?.time
   }
 
-  @stations.filter_map((id, station) => {
+  @state.stations.filter_map((id, station) => {
     last = station.counter.last else return Silence { station: id, since: none }
     if now <= last.time or now - last.time <= station.counter.gauge.max_silence { return none }
     Silence { station: id, since: last.time }
@@ -234,25 +236,25 @@ spec fn is_silent(station: Station, now: Int) -> Bool {
 // Returns every station's number, settings and state, as bytes that `restore` takes, in any process
 // on any machine. It changes nothing, and closes no storm.
 export fn Network.save(self) -> List<u8> {
-  claim is_save_of(result, self) and not is_version_1(result)
+  claim is_save_of(result, @state) and not is_version_1(result)
 
-  envelope.wrap(bytes.encode(self))
+  envelope.wrap(bytes.encode(@state))
 }
 
 // Returns a save that holds just one station. The station stays in the network, unchanged.
 export fn Network.save_station(self, id: u64) -> List<u8> fails UnknownStation {
-  claim succeeds == @stations.has(id)
+  claim succeeds == @state.stations.has(id)
   claim if succeeds {
-    any alone: Network {
+    any alone: State {
       is_save_of(result, alone)
         and not is_version_1(result)
         and alone.stations.size == 1
-        and identical(alone.stations.get(id), @stations.get(id))
+        and identical(alone.stations.get(id), @state.stations.get(id))
     }
   }
 
   var alone = Network.new()
-  alone.stations[id] = @stations.get(id) else fail UnknownStation { id }
+  alone.state.stations[id] = @state.stations.get(id) else fail UnknownStation { id }
   alone.save()
 }
 
@@ -271,42 +273,44 @@ export fn Network.restore(edit self, save: [u8]) -> List<u64> fails BadSave {
   claim if succeeds {
     result.is_sorted() and every id: u64 {
       if result.has(id) {
-        @stations.has(id) and not (old @stations).has(id)
+        @state.stations.has(id) and not (old @state.stations).has(id)
       } else {
-        identical(@stations.get(id), (old @stations).get(id))
+        identical(@state.stations.get(id), (old @state.stations).get(id))
       }
     }
   }
 
   // A true save is refused only for a station that's already there, and otherwise comes back whole.
-  claim every saved: Network {
+  claim every saved: State {
     if is_save_of(save, saved) {
       if succeeds {
         result.size == saved.stations.size and every id, station in saved.stations {
           result.has(id)
-            and @stations.get(id) is some(added)
+            and @state.stations.get(id) is some(added)
             and carries_on(station, added, is_version_1(save))
         }
       } else {
-        fails BadSave.already_added(id) and is_lowest_in_both(id, saved, old self)
+        fails BadSave.already_added(id) and is_lowest_in_both(id, saved, old @state)
       }
     }
   }
 
-  var restored = bytes.try_decode<Network>(envelope.unwrap(save)) else fail :damaged
+  var restored = bytes.try_decode<State>(envelope.unwrap(save)) else fail :damaged
   ids = restored.stations.keys().sorted()
-  if ids.first_where(id => @stations.has(id)) is some(id) { fail :already_added(id) }
+  if ids.first_where(id => @state.stations.has(id)) is some(id) { fail :already_added(id) }
 
   was_version_1 = is_version_1(save)
   prove every saved: Station, read_back: Station, added: Station {
     if read_back == saved and carries_on(read_back, added, was_version_1) {
       carries_on(saved, added, was_version_1)
     }
+  } by {
+    cases was_version_1
   }
 
   spec read_back = restored
   mend_all(edit restored.stations, was_version_1)
-  prove every saved: Network {
+  prove every saved: State {
     if is_save_of(save, saved) {
       every id, station in saved.stations {
         read_back.stations.get(id) == station
@@ -322,32 +326,33 @@ export fn Network.restore(edit self, save: [u8]) -> List<u64> fails BadSave {
 
 // Stations are added in the order that they were saved, so `silent_stations` keeps its order.
 fn Network.add_all(edit self, take saved: Map<u64, Station>) {
+  proved require every _, station in saved { station.follows_every_period() }
   claim every id: u64 {
     if (old saved).has(id) {
-      identical(@stations.get(id), (old saved).get(id))
+      identical(@state.stations.get(id), (old saved).get(id))
     } else {
-      identical(@stations.get(id), (old @stations).get(id))
+      identical(@state.stations.get(id), (old @state.stations).get(id))
     }
   }
 
   for at, (id, station) in take saved.into_list() {
     invariant every other: u64 {
       if (old saved).position(other) is some(i) and i < at {
-        identical(@stations.get(other), (old saved).get(other))
+        identical(@state.stations.get(other), (old saved).get(other))
       } else {
-        identical(@stations.get(other), (old @stations).get(other))
+        identical(@state.stations.get(other), (old @state.stations).get(other))
       }
     }
 
-    @stations[id] = station
+    @state.stations[id] = station
   }
 }
 
-spec fn is_save_of(save: [u8], network: Network) -> Bool {
-  is_intact(save) and bytes.spells(contents_of(save), network)
+spec fn is_save_of(save: [u8], state: State) -> Bool {
+  is_intact(save) and bytes.spells(contents_of(save), state)
 }
 
-spec fn is_lowest_in_both(id: u64, one: Network, other: Network) -> Bool {
+spec fn is_lowest_in_both(id: u64, one: State, other: State) -> Bool {
   one.stations.has(id)
     and other.stations.has(id)
     and every each_id, _ in one.stations { each_id >= id or not other.stations.has(each_id) }

@@ -106,8 +106,9 @@ pub fn Station.push(edit self, sample: Sample) -> Update {
 
 pub fn Station.set_thresholds(edit self, position: Int, thresholds: [Int]) -> List<Int>
     fails BadThresholds {
-  // The two only disagree in a save, before `mend`.
-  if not (@alarms.has_period(position) and position < @cutter.periods.size) { fail :unknown_period }
+  proved require @follows_every_period()
+
+  if not 0 <= position < @cutter.periods.size { fail :unknown_period }
   if thresholds.find_where(depth => depth < 1) is some(index) { fail :threshold(index) }
   if not thresholds.is_empty() and @may_lack_rain(position) { fail :missing_rain }
 
