@@ -21,17 +21,23 @@ pub spec fn Alarms.is_at(self, time: Int) -> Bool {
   every window in @windows { window.is_at(time) }
 }
 
-// Whether the alarms are what counting these intervals, up to `time`, should have made them. That
-// leaves out a period with no thresholds, for which a save may lack some rain.
-pub spec fn Alarms.reflects(self, history: [Interval], time: Int) -> Bool {
-  every window in @windows {
-    window.period.thresholds.is_empty() or window.reflects(history, time)
+// Whether a period's window is what counting these intervals, up to `time`, should have made it.
+pub spec fn Alarms.reflects(self, position: Int, history: [Interval], time: Int) -> Bool {
+  0 <= position < @windows.size and @windows[position].reflects(history, time)
+}
+
+// Whether the crossings are those that the interval makes due, for any history that the periods
+// reflect. One with no thresholds announces nothing, so it doesn't matter if that one lacks rain.
+pub spec fn Alarms.should_announce(self, crossings: [Crossing], interval: Interval) -> Bool {
+  every history: [Interval] {
+    if @watches(history, interval.start) { announces(crossings, @periods(), history, interval) }
   }
 }
 
-// The same for one period, whether or not it has thresholds.
-pub spec fn Alarms.reflects_at(self, position: Int, history: [Interval], time: Int) -> Bool {
-  0 <= position < @windows.size and @windows[position].reflects(history, time)
+spec fn Alarms.watches(self, history: [Interval], time: Int) -> Bool {
+  every window in @windows {
+    window.period.thresholds.is_empty() or window.reflects(history, time)
+  }
 }
 
 pub fn Alarms.new(periods: [Period]) -> Alarms {
@@ -61,16 +67,10 @@ fn thresholds_reached(window: Window) -> List<Int> {
 pub fn Alarms.add(edit self, interval: Interval) -> List<Crossing> {
   proved require interval.is_sound() and @is_at(interval.start)
   claim @is_at(interval.end) and @periods() == (old self).periods()
-  claim every history: [Interval] {
-    if (old self).reflects(history, interval.start) {
-      @reflects(history + [interval], interval.end)
-        and announces(result, @periods(), history, interval)
-    }
-  }
-
+  claim (old self).should_announce(result, interval)
   claim every position: Int, history: [Interval] {
-    if (old self).reflects_at(position, history, interval.start) {
-      @reflects_at(position, history + [interval], interval.end)
+    if (old self).reflects(position, history, interval.start) {
+      @reflects(position, history + [interval], interval.end)
     }
   }
 
@@ -94,7 +94,7 @@ pub fn Alarms.add(edit self, interval: Interval) -> List<Crossing> {
     }
 
     invariant every history: [Interval] {
-      if before.reflects(history, interval.start) {
+      if before.watches(history, interval.start) {
         announces(crossings, periods[..at], history, interval)
       }
     }

@@ -124,12 +124,12 @@ pub proof fn comes_back_whole(saved: Station, restored: Station) {
   claim restored == saved
 }
 
-// Every period is followed, and those that have thresholds go on from the same history.
+// Every period is followed, and those that have thresholds keep their windows.
 spec fn keeps_its_alarms(saved: Station, restored: Station) -> Bool {
   restored.follows_every_period()
     and if saved.alarms.periods() == with_thresholds(saved.cutter.periods) {
-      every history: [Interval] {
-        if saved.alarms_reflect(history) { restored.alarms_reflect(history) }
+      every window in restored.alarms.windows {
+        window.period.thresholds.is_empty() or saved.alarms.windows.has(window)
       }
     }
 }

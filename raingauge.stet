@@ -304,8 +304,6 @@ export fn Network.restore(edit self, save: [u8]) -> List<u64> fails BadSave {
     if read_back == saved and carries_on(read_back, added, was_version_1) {
       carries_on(saved, added, was_version_1)
     }
-  } by {
-    cases was_version_1
   }
 
   spec read_back = restored

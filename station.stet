@@ -7,7 +7,7 @@ import bytes { Bytes }
 import ./alarms { Alarms, Crossing }
 import ./counter { Counter, Verdict, disregards_the_past, takes_in_once }
 import ./gauge { BadGauge, Gauge, Interval, Sample, Time }
-import ./history { already_reached, announces, storm_with, sums_up }
+import ./history { already_reached, storm_with, sums_up }
 import ./storm { Cutter, Ending, Storm }
 import ./window { Period, Window }
 
@@ -69,14 +69,9 @@ spec fn Station.storm_reflects(self, history: [Interval]) -> Bool {
   @cutter.reflects(history, @counter.time())
 }
 
-// Whether the alarms are those of a station that has counted just these intervals.
-spec fn Station.alarms_reflect(self, history: [Interval]) -> Bool {
-  @alarms.reflects(history, @counter.time())
-}
-
-// The same for one period, whether or not it has thresholds.
+// Whether a period's alarms are those of a station that has counted just these intervals.
 spec fn Station.period_reflects(self, position: Int, history: [Interval]) -> Bool {
-  @alarms.reflects_at(position, history, @counter.time())
+  @alarms.reflects(position, history, @counter.time())
 }
 
 // This is true of every station in a network, but not of each one in a save.
@@ -144,7 +139,6 @@ pub spec fn starts_afresh(station: Station, settings: Settings) -> Bool {
     and station.cutter.dry_seconds == 0
     and station.storm_reflects([])
     and station.alarms.periods() == settings.periods
-    and station.alarms_reflect([])
     and every position in 0..settings.periods.size { station.period_reflects(position, []) }
 }
 
@@ -227,25 +221,17 @@ pub spec fn records_history(before: Station, after: Station, update: Update) -> 
 // An update has just the crossings that its own interval makes due, going by every interval that
 // the caller was ever given, wherever the storms were cut.
 pub spec fn raises_alarms(before: Station, after: Station, update: Update) -> Bool {
-  (if update.interval is none {
-    update.crossings.is_empty() and identical(after.alarms, before.alarms)
-  })
-    and after.alarms.periods() == before.alarms.periods()
+  after.alarms.periods() == before.alarms.periods()
     and after.missing_rain == before.missing_rain
-    and (every position: Int, history: [Interval] {
-      if before.period_reflects(position, history) and update.interval is some(interval) {
-        after.period_reflects(position, history + [interval])
-      }
-    })
-    and every history: [Interval] {
-      if before.alarms_reflect(history) {
-        if update.interval is some(interval) {
-          after.alarms_reflect(history + [interval])
-            and announces(update.crossings, before.alarms.periods(), history, interval)
-        } else {
-          after.alarms_reflect(history)
+    and if update.interval is some(interval) {
+      before.alarms.should_announce(update.crossings, interval)
+        and every position: Int, history: [Interval] {
+          if before.period_reflects(position, history) {
+            after.period_reflects(position, history + [interval])
+          }
         }
-      }
+    } else {
+      update.crossings.is_empty() and identical(after.alarms, before.alarms)
     }
 }
 
@@ -289,7 +275,6 @@ pub spec fn swaps_thresholds(
     and every history: [Interval] {
       if before.period_reflects(position, history) {
         reached == already_reached(after.alarms.periods()[position], history, after.counter.time())
-          and if before.alarms_reflect(history) { after.alarms_reflect(history) }
       }
     }
 }
@@ -323,7 +308,6 @@ pub spec fn keeps_its_storm(before: Station, after: Station) -> Bool {
 pub proof fn keeps_its_history(saved: Station, restored: Station, history: [Interval]) {
   require restored == saved
   claim if saved.storm_reflects(history) { restored.storm_reflects(history) }
-  claim if saved.alarms_reflect(history) { restored.alarms_reflect(history) }
   claim every position: Int {
     if saved.period_reflects(position, history) { restored.period_reflects(position, history) }
   }
