@@ -20,6 +20,11 @@ diff hosts/c/monsoon.expected dist/monsoon.out
 printf '1 0 4000\n1 86400 6000\n' | dist/ingest | grep -q '^1 gap: 1000.0 mm'
 [ "$(printf '1 0 4000\n1 86400 6001\n' | dist/ingest)" = '1 held: no rain explains the count' ]
 
+# Every held reading is reported alike, even one that's only held because three were before it.
+printf '1 0 4000\n1 900 31000\n1 1800 52000\n1 2700 17000\n1 3600 4010\n' | dist/ingest \
+  > dist/held.out 2>&1
+for _ in 1 2 3 4; do echo '1 held: no rain explains the count'; done | diff - dist/held.out
+
 # A damaged line that follows a good one is refused, and nothing else comes of it.
 expect_refused() {
   printf '1 1721001600 4000\n%b' "$1" | dist/ingest > dist/damaged.out
