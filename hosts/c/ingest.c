@@ -2,24 +2,18 @@
 // input, and prints what the library makes of them. Lines that begin with # are skipped.
 //
 // Its optional argument is the path of a state file, which carries its storms from run to run.
+// Every call of the library is here, and state_file.h looks after that file.
 #include <errno.h>
-#include <fcntl.h>
 #include <inttypes.h>
-#include <libgen.h>
-#include <limits.h>
-#include <signal.h>
 #include <stdio.h>
 #include <stdlib.h>
 #include <string.h>
-#include <sys/file.h>
-#include <sys/stat.h>
 #include <time.h>
-#include <unistd.h>
 
 #include "raingauge.h"
+#include "state_file.h"
 
 enum { MINUTE = 60, HOUR = 3600, MM = 1000, STATIONS = 3 };
-enum { MOST_LINKS = 40 };  // As many as Linux follows before it gives up on a loop.
 
 static int64_t quarter_hour_alarms[] = {15 * MM};
 static int64_t hour_alarms[] = {30 * MM, 50 * MM};
@@ -142,188 +136,42 @@ static bool parse_reading(char *line, raingauge_Reading *reading) {
   return true;
 }
 
-// Says why the last call failed, and returns false.
-static bool complain(const char *action, const char *path) {
-  fprintf(stderr, "can't %s %s: %s\n", action, path, strerror(errno));
-  return false;
-}
-
-// Writes FOLDER/NAME, or just the name if that begins at the root. Returns false if it doesn't fit.
-static bool join(char path[PATH_MAX], const char *folder, const char *name) {
-  int size = name[0] == '/' ? snprintf(path, PATH_MAX, "%s", name)
-                            : snprintf(path, PATH_MAX, "%s/%s", folder, name);
-  if (size >= PATH_MAX) errno = ENAMETOOLONG;
-  return size < PATH_MAX;
-}
-
-// Finds a path with no links in it for the file that `given` leads to. Unlike realpath, it only
-// needs that file's folder to exist.
-static bool follow_links(const char *given, char path[PATH_MAX]) {
-  char next[PATH_MAX], folder[PATH_MAX], target[PATH_MAX];
-  if (!join(next, ".", given)) return false;
-
-  for (int links = 0; links <= MOST_LINKS; links++) {
-    char *slash = strrchr(next, '/');
-    *slash = '\0';
-    if (realpath(slash == next ? "/" : next, folder) == NULL) return false;
-    if (!join(path, folder, slash + 1)) return false;
-
-    ssize_t size = readlink(path, target, sizeof target - 1);
-    if (size < 0) return errno == EINVAL || errno == ENOENT;
-    target[size] = '\0';
-    if (!join(next, folder, target)) return false;
-  }
-  errno = ELOOP;
-  return false;
-}
-
-// Without its folder, as when a disk isn't mounted, a state file could never be saved.
-static bool find_state(const char *given, char path[PATH_MAX]) {
-  return follow_links(given, path) || complain(errno == ENOENT ? "save" : "read", given);
-}
-
-// The state file may not exist, and each save replaces it, so a run locks an empty file beside it.
-// The system lets go of that lock however the run ends.
-static struct { char path[PATH_MAX + sizeof ".lock"]; struct stat status; } lock;
-
-// A lock only keeps other runs out while its file is the one that they would open.
-static bool is_lock_in_place(void) {
-  struct stat status;
-  return lstat(lock.path, &status) == 0 && status.st_dev == lock.status.st_dev &&
-         status.st_ino == lock.status.st_ino;
-}
-
-// This has to come while the lock is still held. A file that isn't empty wasn't made for a lock.
-static void remove_lock(void) {
-  if (lock.status.st_size == 0 && is_lock_in_place()) unlink(lock.path);
-}
-
-static int open_lock(void) {
-  // NFS only locks a file that's open for writing, but another user's killed run may have left it.
-  int flags = O_CREAT | O_NOFOLLOW, opened = open(lock.path, O_RDWR | flags, 0666);
-  if (opened < 0 && errno == EACCES) opened = open(lock.path, O_RDONLY | flags, 0666);
-  if (opened < 0) return -1;
-
-  // If a standard stream is closed, this file mustn't stand in for it and swallow the alarms.
-  int file = fcntl(opened, F_DUPFD, STDERR_FILENO + 1);
-  close(opened);
-  return file;
-}
-
-// Keeps other runs off the state file until this one exits.
-static bool lock_state(const char *path) {
-  snprintf(lock.path, sizeof lock.path, "%s.lock", path);
-  for (;;) {
-    int file = open_lock();
-    if (file < 0 || fstat(file, &lock.status) != 0) return complain("open", lock.path);
-    if (flock(file, LOCK_EX | LOCK_NB) != 0) {
-      if (errno != EWOULDBLOCK) return complain("lock", lock.path);
-      fprintf(stderr, "can't use %s: another run has it\n", path);
+// A restored station is already there, and keeps its saved settings.
+static bool add_stations(raingauge_Network *network) {
+  for (uint64_t id = 1; id <= STATIONS; id++) {
+    raingauge_NothingOrBadStation added = raingauge_Network_add_station(network, id, &settings);
+    if (added.kind != raingauge_NothingOrBadStation_ok &&
+        added.failed.kind != raingauge_BadStation_already_added) {
+      fprintf(stderr, "can't add station %" PRIu64 "\n", id);
       return false;
     }
-    if (is_lock_in_place()) return atexit(remove_lock) == 0;
-
-    close(file);  // A run that was ending has just removed this one.
   }
-}
-
-static bool restore_bytes(raingauge_Network *network, const char *path, raingauge_Bytes save) {
-  raingauge_U64ListOrBadSave ids = raingauge_Network_restore(network, save);
-  if (ids.kind == raingauge_U64ListOrBadSave_ok) {
-    raingauge_drop_U64List(&ids.ok);
-    return true;
-  }
-
-  // The network is empty, so it can't already have a station.
-  if (ids.failed.kind == raingauge_BadSave_unknown_version) {
-    fprintf(stderr, "can't restore %s: unknown version %" PRIu32 "\n", path,
-            ids.failed.unknown_version);
-  } else {
-    fprintf(stderr, "can't restore %s: it's damaged, or isn't a save\n", path);
-  }
-  return false;
-}
-
-// Only a file that doesn't exist means a fresh start. Any other would be overwritten at the end.
-static bool restore_state(raingauge_Network *network, const char *path) {
-  FILE *file = fopen(path, "rb");
-  if (file == NULL) return errno == ENOENT || complain("read", path);
-
-  // Asking for one byte more than the file has shows an error even if its size is 0.
-  struct stat status;
-  uint8_t *data = fstat(fileno(file), &status) == 0 ? malloc(status.st_size + 1) : NULL;
-  size_t size = data != NULL ? fread(data, 1, status.st_size + 1, file) : 0;
-  bool is_restored = data != NULL && !ferror(file)
-    ? restore_bytes(network, path, (raingauge_Bytes){data, size})
-    : complain("read", path);
-
-  free(data);
-  fclose(file);
-  return is_restored;
-}
-
-// The permissions of the file that's there, or else the usual ones for a new file.
-static mode_t mode_for(const char *path) {
-  struct stat status;
-  if (stat(path, &status) == 0) return status.st_mode & 0777;
-
-  mode_t mask = umask(0);
-  umask(mask);
-  return 0666 & ~mask;
-}
-
-// Writes all of the bytes to the disk, and closes the file.
-static bool write_whole(int file, mode_t mode, raingauge_U8List save) {
-  bool is_written = fchmod(file, mode) == 0;
-  for (size_t done = 0; is_written && done < save.size;) {
-    ssize_t count = write(file, save.data + done, save.size - done);
-    is_written = count > 0;
-    if (is_written) done += count;
-  }
-  is_written = is_written && fsync(file) == 0;
-  return close(file) == 0 && is_written;
-}
-
-// Writes a new file beside the old one and renames it, so that the path always has a whole save.
-static bool save_state(const raingauge_Network *network, const char *path) {
-  if (!is_lock_in_place()) {
-    fprintf(stderr, "can't save %s: its lock is gone, so another run may have it\n", path);
-    return false;
-  }
-
-  struct stat status;
-  if (lstat(path, &status) == 0 && S_ISLNK(status.st_mode)) {
-    fprintf(stderr, "can't save %s: a link has taken its place\n", path);
-    return false;
-  }
-
-  char temporary[PATH_MAX + sizeof ".XXXXXX"];
-  snprintf(temporary, sizeof temporary, "%s.XXXXXX", path);
-  int file = mkstemp(temporary);
-  if (file < 0) return complain("save", path);
-
-  raingauge_U8List save = raingauge_Network_save(network);
-  bool is_saved = (write_whole(file, mode_for(path), save) && rename(temporary, path) == 0) ||
-                  complain("save", path);
-  raingauge_drop_U8List(&save);
-  if (!is_saved) {
-    unlink(temporary);
-    return false;
-  }
-
-  // The old file is gone by now, so this can only warn. A power cut would at worst bring it back.
-  int folder = open(dirname(temporary), O_RDONLY);
-  if (folder < 0 || fsync(folder) != 0) complain("sync the folder of", path);
-  if (folder >= 0) close(folder);
   return true;
 }
 
-// If the output is a file, its alarms have to reach the disk before a save says that they're done.
-static bool sync_output(void) {
-  struct stat status;
-  bool is_file = fstat(STDOUT_FILENO, &status) == 0 && S_ISREG(status.st_mode);
-  return (fflush(stdout) == 0 && (!is_file || fsync(STDOUT_FILENO) == 0)) ||
-         complain("write", "the output");
+// Goes on until the input ends, or the output fails.
+static void push_readings(raingauge_Network *network) {
+  char *line = NULL;
+  size_t capacity = 0;
+  for (long number = 1; !ferror(stdout) && getline(&line, &capacity, stdin) >= 0; number++) {
+    if (line[0] == '#' || line[0] == '\n') continue;
+
+    raingauge_Reading reading;
+    if (!parse_reading(line, &reading)) {
+      printf("line %ld refused: not STATION TIME COUNTER\n", number);
+      continue;
+    }
+
+    raingauge_UpdateOrRefusal result = raingauge_Network_push(network, &reading, time(NULL));
+    if (result.kind == raingauge_UpdateOrRefusal_failed) {
+      printf("line %ld refused: %s\n", number, refusals[result.failed]);
+      continue;
+    }
+
+    print_update(reading.station, &result.ok);
+    raingauge_drop_Update(&result.ok);
+  }
+  free(line);
 }
 
 // Without a state file, storms that are still open would otherwise never be reported.
@@ -336,68 +184,72 @@ static void cut_storms_short(raingauge_Network *network) {
   }
 }
 
+static bool restore_network(raingauge_Network *network) {
+  uint8_t *data;
+  size_t size;
+  if (!read_state(&data, &size)) return false;
+  if (data == NULL) return true;
+
+  raingauge_U64ListOrBadSave ids = raingauge_Network_restore(network, (raingauge_Bytes){data, size});
+  free(data);
+  if (ids.kind == raingauge_U64ListOrBadSave_ok) {
+    raingauge_drop_U64List(&ids.ok);
+    return true;
+  }
+
+  // The network is empty, so it can't already have a station.
+  if (ids.failed.kind == raingauge_BadSave_unknown_version) {
+    fprintf(stderr, "can't restore %s: unknown version %" PRIu32 "\n", state_path,
+            ids.failed.unknown_version);
+  } else {
+    fprintf(stderr, "can't restore %s: it's damaged, or isn't a save\n", state_path);
+  }
+  return false;
+}
+
+static bool save_network(const raingauge_Network *network) {
+  raingauge_U8List save = raingauge_Network_save(network);
+  bool is_saved = write_state(save.data, save.size);
+  raingauge_drop_U8List(&save);
+  return is_saved;
+}
+
+// Returns whether all of the input was read and all of the output written, and says so if not.
+static bool check_streams(bool is_unread) {
+  if (is_unread) perror("can't read the readings");
+  if (ferror(stdout)) fputs("can't write the output\n", stderr);
+  return !is_unread && !ferror(stdout);
+}
+
+static bool run_without_state(raingauge_Network *network) {
+  if (!add_stations(network)) return false;
+
+  push_readings(network);
+  cut_storms_short(network);
+  return check_streams(ferror(stdin));
+}
+
+// After a failure the old file stands, so that the same readings can be run again.
+static bool run_with_state(raingauge_Network *network, const char *path) {
+  if (!open_state(path) || !restore_network(network) || !add_stations(network)) return false;
+
+  push_readings(network);
+
+  // A line that's too long for memory ends the input early, but may set no error.
+  bool is_unread = ferror(stdin) || (!ferror(stdout) && !feof(stdin));
+  return check_streams(is_unread) && sync_output() && save_network(network);
+}
+
 int main(int argc, char **argv) {
   if (argc > 2) {
     fputs("usage: ingest [STATE_FILE]\n", stderr);
     return 1;
   }
-
-  // Links are followed just once, so that the file that's saved is the one that was read.
-  char found[PATH_MAX];
-  if (argc == 2 && !find_state(argv[1], found)) return 1;
-
-  const char *state_path = argc == 2 ? found : NULL;
   setvbuf(stdout, NULL, _IOLBF, 0);  // An alarm mustn't wait in a pipe's buffer.
 
   raingauge_Network network;
   raingauge_Network_new(&network);
-  if (state_path != NULL) {
-    // A closed pipe or a file that's too large is then a failed write, and not a kill.
-    signal(SIGPIPE, SIG_IGN);
-    signal(SIGXFSZ, SIG_IGN);
-    if (!lock_state(state_path) || !restore_state(&network, state_path)) return 1;
-  }
-
-  for (uint64_t id = 1; id <= STATIONS; id++) {
-    raingauge_NothingOrBadStation added = raingauge_Network_add_station(&network, id, &settings);
-    if (added.kind != raingauge_NothingOrBadStation_ok &&
-        added.failed.kind != raingauge_BadStation_already_added) {
-      fprintf(stderr, "can't add station %" PRIu64 "\n", id);
-      return 1;
-    }
-  }
-
-  char *line = NULL;
-  size_t capacity = 0;
-  for (long number = 1; !ferror(stdout) && getline(&line, &capacity, stdin) >= 0; number++) {
-    if (line[0] == '#' || line[0] == '\n') continue;
-
-    raingauge_Reading reading;
-    if (!parse_reading(line, &reading)) {
-      printf("line %ld refused: not STATION TIME COUNTER\n", number);
-      continue;
-    }
-
-    raingauge_UpdateOrRefusal result = raingauge_Network_push(&network, &reading, time(NULL));
-    if (result.kind == raingauge_UpdateOrRefusal_failed) {
-      printf("line %ld refused: %s\n", number, refusals[result.failed]);
-      continue;
-    }
-
-    print_update(reading.station, &result.ok);
-    raingauge_drop_Update(&result.ok);
-  }
-  free(line);
-  if (state_path == NULL) cut_storms_short(&network);
-
-  // A line that's too long for memory ends the input early, but may set no error.
-  bool is_unread = ferror(stdin) || (state_path != NULL && !ferror(stdout) && !feof(stdin));
-  if (is_unread) perror("can't read the readings");
-  if (ferror(stdout)) fputs("can't write the output\n", stderr);
-
-  // After a failure the old file stands, so that the same readings can be run again.
-  bool is_done = !is_unread && !ferror(stdout);
-  if (is_done && state_path != NULL) is_done = sync_output() && save_state(&network, state_path);
+  bool is_done = argc == 2 ? run_with_state(&network, argv[1]) : run_without_state(&network);
   raingauge_drop_Network(&network);
   return is_done ? 0 : 1;
 }
