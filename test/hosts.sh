@@ -9,6 +9,14 @@ compile() {
     -o "dist/$1"
 }
 
+# README.md's first program is the real one, and its commands print what it says. The library has
+# just been built, so the command that releases it is left out.
+readme_block() { sed -n "/^\`\`\`$1\$/,/^\`\`\`\$/p" README.md | sed '1d;$d'; }
+readme_block c | diff hosts/c/first_storm.c -
+readme_block sh | grep -v '^stet release ' | sh -e > dist/first_storm.out
+readme_block text | diff - dist/first_storm.out
+compile first_storm
+
 compile test_api
 dist/test_api
 
