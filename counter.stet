@@ -1,8 +1,9 @@
 // Follows one gauge's counter, and turns its readings into intervals that never overlap.
 //
-// A counter can't show whether it's telling the truth, so four guesses correct what it seems to
-// say. Each keeps its evidence in a Counter's fields, and `Counter.correct` applies them all.
-// README.md says what each costs, and counter_rules.stet defines the terms of the claims.
+// A counter can't show whether it's telling the truth, so a count that no rain explains is held,
+// and four further guesses correct the rest. Each keeps its evidence in a Counter's fields, and
+// `Counter.correct` applies them all. README.md says what each costs, and counter_rules.stet
+// defines the terms of the claims.
 
 part counter_rules
 
