@@ -87,7 +87,6 @@ fn OpenStorm.add(edit self, interval: Interval, dry_spell: Int) {
   }
 
   spec periods = @periods()
-  spec before = old self
 
   if interval.is_gap() { @gaps.push(interval) }
   if interval.tips > 0 {
@@ -101,12 +100,6 @@ fn OpenStorm.add(edit self, interval: Interval, dry_spell: Int) {
     invariant every i, each_window in @windows {
       each_window.is_at(if i < at { interval.end } else { interval.start })
         and each_window.period == periods[i]
-    }
-
-    invariant every history: [Interval] {
-      if before.has_peaks_of(history, interval.start) {
-        every i in 0..at { @windows[i].reflects(history + [interval], interval.end) }
-      }
     }
 
     window.add(interval)

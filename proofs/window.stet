@@ -91,9 +91,9 @@ proof fn keeps_up(before: Window, interval: Interval, after: Window, history: [I
   }
 
   if before.reflects(history, interval.start) {
+    // First the oldest rain drains out, and then the new interval joins what's left.
     only_drains(period, history, interval.start, interval.end)
     joins_periods(period, history, interval, interval.end)
-    stretches_add_up(rain_inside(period, history, interval.start))
     stretches_add_up(rain_inside(period, history + [interval], interval.end))
     prove after.recent.items() == stretches(rain_inside(period, history + [interval], interval.end))
     wettest_follows(period, history, interval, before.wettest, after.wettest)
@@ -108,8 +108,6 @@ pub proof fn holds_its_rain(window: Window, history: [Interval], time: Time) {
     window.micrometers == depth_at(window.period, history, time)
       and if window.micrometers > 0 { window.rain(time).start == inside.first()?.start }
   }
-
-  stretches_add_up(inside)
 }
 
 // Whether a stretch is all the rain that's in the window when it ends at `end`.
