@@ -125,11 +125,12 @@ pub fn Counter.advance(edit self, sample: Sample) -> (Verdict, Interval?) {
   @note_late_count(last, sample)
   if @reason_to_ignore(last, sample) is some(verdict) { return (verdict, none) }
 
-  explained = @explain(last, sample) else return (@hold(sample), none)
+  var interval = @explain(last, sample) else return (@hold(sample), none)
 
-  // Moving on spends the guesses' evidence, so it comes last.
-  interval = @correct(explained, last, sample)
-  @move_on(last, sample, interval, has_jumped: explained.change is :jumped)
+  // A correction can make a jump too, and moving on spends the evidence that corrections need.
+  has_jumped = interval.change is :jumped
+  @correct(edit interval, last, sample)
+  @move_on(last, sample, interval, has_jumped)
   (:counted, interval)
 }
 
@@ -207,40 +208,37 @@ fn Counter.hold(edit self, sample: Sample) -> Verdict {
 
 // Applies the four guesses. Two take tips away, and two doubt when the tips fell. A return from a
 // jump has to have fewer tips than would otherwise count, so it's tried after a return from a fall.
-fn Counter.correct(self, explained: Interval, last: Sample, sample: Sample) -> Interval {
-  proved require @last == last and explained.start == last.time and last.time < sample.time
-  proved require sample.counter < @gauge.counter_size
+fn Counter.correct(self, edit interval: Interval, last: Sample, sample: Sample) {
+  proved require @last == last and last.time < sample.time and sample.counter < @gauge.counter_size
 
-  var interval = explained
-  interval = @return_from_fall(interval, last, sample) else interval
-  interval = @return_from_jump(interval, last, sample) else interval
+  @undo_fall(edit interval, last, sample)
+  @undo_jump(edit interval, last, sample)
   if @is_disputed or @reaches_late_count(interval, sample) { interval.mark_as_outage(sample) }
-  interval
 }
 
 // A counter that goes straight back to its old count probably never restarted. The tips above that
 // count may have fallen at any time since it was read, so the interval is an outage.
-fn Counter.return_from_fall(self, interval: Interval, last: Sample, sample: Sample) -> Interval? {
+fn Counter.undo_fall(self, edit interval: Interval, last: Sample, sample: Sample) {
   proved require last.time < sample.time and sample.counter < @gauge.counter_size
 
-  old_count = try @count_before_fall
-  if interval.change is not :advanced or sample.counter < old_count { return none }
+  old_count = @count_before_fall else return
+  if interval.change is not :advanced or sample.counter < old_count { return }
 
-  above = try following_on(@gauge, Sample { time: last.time, counter: old_count }, sample)
-  Interval { ..above, change: :jumped, is_outage: true }
+  above = following_on(@gauge, Sample { time: last.time, counter: old_count }, sample) else return
+  interval = Interval { ..above, change: :jumped, is_outage: true }
 }
 
 // A counter that goes back to where it was before a jump was probably stuck at a wrong count. The
 // tips since then may have fallen at any time, so the interval is an outage.
-fn Counter.return_from_jump(self, interval: Interval, last: Sample, sample: Sample) -> Interval? {
+fn Counter.undo_jump(self, edit interval: Interval, last: Sample, sample: Sample) {
   proved require @last == last and last.time < sample.time and sample.counter < @gauge.counter_size
 
-  before_jump = try @before_jump
-  if sample.counter == last.counter { return none }
+  before_jump = @before_jump else return
+  if sample.counter == last.counter { return }
 
-  since = try following_on(@gauge, before_jump, sample)
-  if since.tips >= interval.tips { return none }
-  Interval { ..since, start: last.time, change: :jumped, is_outage: true }
+  since = following_on(@gauge, before_jump, sample) else return
+  if since.tips >= interval.tips { return }
+  interval = Interval { ..since, start: last.time, change: :jumped, is_outage: true }
 }
 
 // Whether an interval reached or passed a late reading's higher count. If so, some of its rain had
@@ -250,8 +248,8 @@ fn Counter.reaches_late_count(self, interval: Interval, sample: Sample) -> Bool 
   interval.change is :rolled_over or (interval.change is :advanced and sample.counter >= count)
 }
 
-// Makes a counted sample the last good one. `has_jumped` says whether it came by way of a held one,
-// which the corrected interval can't show. No line reads what another writes, so any order will do.
+// Makes a counted sample the last good one. `has_jumped` says whether it came by way of a held one.
+// No line reads what another writes, so any order will do.
 fn Counter.move_on(edit self, last: Sample, sample: Sample, interval: Interval, has_jumped: Bool) {
   proved require @last == last and last.time < sample.time and sample.counter < @gauge.counter_size
   proved require if interval.is_restart() { sample.counter < last.counter }
